@@ -1,0 +1,3 @@
+# stackcpu
+
+A two-stack processor that packs six five-bit opcodes into each word, and spills its on-chip stacks to memory while the bus is idle.
