@@ -1,0 +1,78 @@
+// A stack whose newest entries are in a ring of registers, and whose older ones are in memory.
+
+const max_registers = 64
+
+// `rotate` and `over` each need three registers at once.
+pub type RegisterCount = Int where 3 <= it <= max_registers
+
+// How one of the two stacks is built.
+pub data StackShape {
+  registers: RegisterCount = 8,
+  max_depth: Size = 1024,  // This counts the entries in memory too.
+}
+
+// An entry that's moved from the registers to memory, or back.
+pub type Move = spill | fill
+
+// Why an operation can't use a stack yet. A move cures the first two, and nothing cures the others.
+pub type Obstacle = registers_full | registers_empty | overflow | underflow
+
+// Counting from the bottom of the stack, entry i is in `spilled[i]` if there is one, and otherwise
+// in `ring[i % max_registers]`. So no move or push has to shift the others.
+pub type Stack {
+  pub readonly shape: StackShape,
+  ring: [u32; max_registers] = [0; max_registers],
+  spilled: List<u32> = [],
+  pub readonly depth: Size = 0,
+  pub readonly deepest: Size = 0,
+}
+
+pub fn Stack.new(shape: StackShape) -> Stack { Stack { shape } }
+
+// How many entries are in registers.
+pub fn Stack.held(self) -> Int { @depth - @spilled.size }
+
+// Returns every entry, from the bottom up.
+pub fn Stack.entries(self) -> List<u32> {
+  List.filled_by(@depth, i => @spilled.get(i) else @ring[i % max_registers])
+}
+
+// Returns what's in the way of an operation that replaces the top `taken` entries with `left` ones.
+pub fn Stack.obstacle(self, taken: u8, left: u8) -> Obstacle? {
+  if @held() < taken {
+    return if @depth < taken { :underflow } else { :registers_empty }
+  }
+
+  if left > taken {
+    if @depth - taken + left > @shape.max_depth { return :overflow }
+    if @held() - taken + left > @shape.registers { return :registers_full }
+  }
+
+  none
+}
+
+pub fn Stack.push(edit self, value: u32) {
+  require @held() < @shape.registers
+
+  @ring[@depth % max_registers] = value
+  @depth += 1
+  @deepest = max(@deepest, @depth)
+}
+
+pub fn Stack.pop(edit self) -> u32 {
+  require @held() > 0
+
+  @depth -= 1
+  @ring[@depth % max_registers]
+}
+
+// Spills the oldest entry in the registers, or brings back the newest one in memory.
+pub fn Stack.make(edit self, move: Move) {
+  match move {
+    :spill => @spilled.push(@ring[@spilled.size % max_registers])
+    :fill => {
+      value = @spilled.pop() else panic("a fill needs an entry in memory")
+      @ring[@spilled.size % max_registers] = value
+    }
+  }
+}
