@@ -6,6 +6,7 @@
 //   slot    0      1      2      3     4     5   spare
 //
 // A jump takes all of the bits below its slot as its address: 27 in slot 0, down to 2 in slot 5.
+// Opcode 0 fetches the next word, so slots that are left empty cost no cycles.
 
 pub const slots_per_word = 6
 
@@ -22,7 +23,7 @@ pub type Kind =
 // An operation's opcode is its position here. It needs `data_in` entries on top of the data stack,
 // and leaves at most `data_out` in their place, and likewise for the return stack.
 pub table Op   | kind: Kind | data_in: u8 | data_out: u8 | return_in: u8 = 0 | return_out: u8 = 0 {
-  next_word    | :plain     | 0           | 0
+  fetch        | :memory    | 0           | 0
   nop          | :plain     | 0           | 0
   halt         | :plain     | 0           | 0
   exit         | :plain     | 0           | 0            | 1                 | 0

@@ -1,7 +1,7 @@
 test "a word is read from the top down, five bits at a time" {
   word: u32 = 0b01000_01011_11000_00000_11111_00010_11
   ops = List.filled_by(6, slot => op_at(word, slot))
-  expect ops == [:literal, :dup, :multiply, :next_word, :less, :halt]
+  expect ops == [:literal, :dup, :multiply, :fetch, :less, :halt]
 }
 
 test "every opcode is an operation, and fits in every slot" {

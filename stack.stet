@@ -59,6 +59,12 @@ pub fn Stack.push(edit self, value: u32) {
   @deepest = max(@deepest, @depth)
 }
 
+pub fn Stack.top(self) -> u32 {
+  require @held() > 0
+
+  @ring[(@depth - 1) % max_registers]
+}
+
 pub fn Stack.pop(edit self) -> u32 {
   require @held() > 0
 

@@ -1,10 +1,241 @@
 // A two-stack processor that packs six five-bit opcodes into each word, and spills its on-chip
 // stacks to memory while the bus is idle.
+//
+// The bus carries one word in a cycle, and a cycle either runs one operation or stalls.
 
 pub module
 
-import ./isa
+import ./isa { slots_per_word }
+import ./stack { Stack }
 
-pub type Kind = isa.Kind
+pub type RegisterCount = stack.RegisterCount
 
 pub type Op = isa.Op
+pub type Kind = isa.Kind
+pub type Slot = isa.Slot
+pub type StackShape = stack.StackShape
+pub type Move = stack.Move
+
+pub data Config { data_stack: StackShape = StackShape {}, return_stack: StackShape = StackShape {} }
+
+pub type StackName = data_stack | return_stack
+
+// The bus moved one of a stack's entries.
+pub data Transfer { stack: StackName, move: Move }
+
+// What happened in one cycle.
+pub type Cycle =
+  | ran(Op)
+  | stalled(Op, Transfer)  // The operation had to wait for this transfer.
+
+pub type Problem = bad_address(u32) | underflow(StackName) | overflow(StackName)
+
+// The operation that couldn't run, and why. `address` is that of the last word that was fetched.
+pub data Fault { problem: Problem, op: Op, address: u32 }
+
+Fault is Shown {
+  fn text(self) -> Text {
+    what = match @problem {
+      :bad_address(address) => "address {address} is outside memory"
+      :underflow(:data_stack) => "the data stack has too few entries"
+      :underflow(:return_stack) => "the return stack has too few entries"
+      :overflow(:data_stack) => "the data stack would pass its max_depth"
+      :overflow(:return_stack) => "the return stack would pass its max_depth"
+    }
+
+    "{@op.name} can't run after word {@address} was fetched: {what}"
+  }
+}
+
+// Each cycle is counted as one of a fetch, another operation or a stall.
+pub data Counts { cycles: Size = 0, fetches: Size = 0, operations: Size = 0, stalls: Size = 0 }
+
+pub data Report {
+  results: List<u32>,  // The data stack, from the bottom up.
+  counts: Counts,
+  deepest_data: Size,
+  deepest_return: Size,
+}
+
+pub type Machine {
+  pub readonly memory: List<u32>,
+  pub readonly counter: u32 = 0,  // The address of the next word or literal to be fetched.
+  pub readonly is_halted: Bool = false,
+  pub readonly counts: Counts = Counts {},
+  word: u32 = 0,
+  word_address: u32 = 0,
+  slot: Int = slots_per_word,  // The next slot to run, or one past the last if there's none.
+  data_stack: Stack,
+  return_stack: Stack,
+}
+
+// The words are all of the memory that the program can address, and it starts at the first.
+pub fn Machine.new(take words: List<u32>, config: Config = Config {}) -> Machine {
+  require words.size <= u32.max_value()
+
+  Machine {
+    memory: words,
+    data_stack: Stack(config.data_stack),
+    return_stack: Stack(config.return_stack),
+  }
+}
+
+// Returns the results so far, and what they cost.
+pub fn Machine.report(self) -> Report {
+  Report {
+    results: @data_stack.entries(),
+    counts: @counts,
+    deepest_data: @data_stack.deepest,
+    deepest_return: @return_stack.deepest,
+  }
+}
+
+// Returns the operation that the next cycle will try to run.
+pub fn Machine.next_op(self) -> Op {
+  if @slot < slots_per_word { isa.op_at(@word, @slot) } else { :fetch }
+}
+
+// Runs one cycle, or returns none if the machine has halted. A fault changes nothing.
+pub fn Machine.step(edit self) -> Cycle? fails Fault {
+  if @is_halted { return none }
+  op = @next_op()
+  if @forced_transfer(op) is some(transfer) {
+    @make(transfer)
+    @counts.stalls += 1
+    @counts.cycles += 1
+    return :stalled(op, transfer)
+  }
+
+  @execute(op)
+  if op == :fetch { @counts.fetches += 1 } else { @counts.operations += 1 }
+  @counts.cycles += 1
+  :ran(op)
+}
+
+// Returns the transfer that op has to wait for, if there is one. The data stack goes first.
+fn Machine.forced_transfer(self, op: Op) -> Transfer? {
+  if @data_stack.obstacle(op.data_in, op.data_out) is some(obstacle) {
+    return @cure(obstacle, :data_stack)
+  }
+
+  @cure(try @return_stack.obstacle(op.return_in, op.return_out), :return_stack)
+}
+
+fn Machine.cure(self, obstacle: stack.Obstacle, name: StackName) -> Transfer {
+  match obstacle {
+    :registers_full => Transfer { stack: name, move: :spill }
+    :registers_empty => Transfer { stack: name, move: :fill }
+    :overflow => fail @fault(:overflow(name))
+    :underflow => fail @fault(:underflow(name))
+  }
+}
+
+fn Machine.make(edit self, transfer: Transfer) {
+  match transfer.stack {
+    :data_stack => @data_stack.make(transfer.move)
+    :return_stack => @return_stack.make(transfer.move)
+  }
+}
+
+// Runs an operation whose operands are in the registers, and whose results will fit there.
+fn Machine.execute(edit self, op: Op) {
+  match op {
+    :fetch => return @fetch()
+    :jump => return @finish_jump(true)
+    :jump_if_zero => return @finish_jump(@data_stack.pop() == 0)
+    :call => {
+      @return_stack.push(@counter)
+      return @finish_jump(true)
+    }
+    :count_down => {
+      left = @return_stack.pop()
+      if left > 0 { @return_stack.push(left - 1) }
+      return @finish_jump(left > 0)
+    }
+    :exit => {
+      @counter = @return_stack.pop()
+      @slot = slots_per_word
+      return
+    }
+    :nop => {}
+    :halt => @is_halted = true
+    :literal => {
+      @check_address(@counter)
+      @data_stack.push(@memory[@counter])
+      @counter += 1
+    }
+    :load => {
+      @check_address(@data_stack.top())
+      @data_stack.push(@memory[@data_stack.pop()])
+    }
+    :store => {
+      @check_address(@data_stack.top())
+      address = @data_stack.pop()
+      @memory[address] = @data_stack.pop()
+    }
+    :dup => @data_stack.push(@data_stack.top())
+    :drop => _ = @data_stack.pop()
+    :swap => {
+      (b, a) = (@data_stack.pop(), @data_stack.pop())
+      @data_stack.push(b)
+      @data_stack.push(a)
+    }
+    :over => {
+      (b, a) = (@data_stack.pop(), @data_stack.top())
+      @data_stack.push(b)
+      @data_stack.push(a)
+    }
+    :rotate => {
+      (c, b, a) = (@data_stack.pop(), @data_stack.pop(), @data_stack.pop())
+      @data_stack.push(b)
+      @data_stack.push(c)
+      @data_stack.push(a)
+    }
+    :to_return => @return_stack.push(@data_stack.pop())
+    :from_return => @data_stack.push(@return_stack.pop())
+    :copy_return => @data_stack.push(@return_stack.top())
+    :increment => @data_stack.push(@data_stack.pop() +% 1)
+    :decrement => @data_stack.push(@data_stack.pop() -% 1)
+    :invert => @data_stack.push(~@data_stack.pop())
+    :add => @combine((a, b) => a +% b)
+    :subtract => @combine((a, b) => a -% b)
+    :multiply => @combine((a, b) => a *% b)
+    :bit_and => @combine((a, b) => a & b)
+    :bit_or => @combine((a, b) => a | b)
+    :bit_xor => @combine((a, b) => a ^ b)
+    :shift_left => @combine((a, b) => a <<% (b & 31))
+    :shift_right => @combine((a, b) => a >> (b & 31))
+    :equal => @combine((a, b) => u32(a == b))
+    :less => @combine((a, b) => u32(i32.wrap(a) < i32.wrap(b)))
+  }
+
+  @slot += 1
+}
+
+fn Machine.fetch(edit self) {
+  @check_address(@counter)
+  @word = @memory[@counter]
+  @word_address = @counter
+  @counter += 1
+  @slot = 0
+}
+
+// The rest of the word is an address, so it's skipped even if the jump isn't taken.
+fn Machine.finish_jump(edit self, is_taken: Bool) {
+  if is_taken { @counter = isa.jump_target(@word, @slot, @counter) }
+  @slot = slots_per_word
+}
+
+// Replaces the top two entries with a function of them. Its second argument was on top.
+fn Machine.combine(edit self, result_of: pure fn(u32, u32) -> u32) {
+  (b, a) = (@data_stack.pop(), @data_stack.pop())
+  @data_stack.push(result_of(a, b))
+}
+
+fn Machine.check_address(self, address: u32) {
+  if address >= @memory.size { fail @fault(:bad_address(address)) }
+}
+
+fn Machine.fault(self, problem: Problem) -> Fault {
+  Fault { problem, op: @next_op(), address: @word_address }
+}
