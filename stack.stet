@@ -5,11 +5,13 @@ const max_registers = 64
 // `rotate` and `over` each need three registers at once.
 pub type RegisterCount = Int where 3 <= it <= max_registers
 
-// How one of the two stacks is built.
+// How one of the two stacks is built. The background hardware tries to keep `margin` registers free
+// and as many filled, so 0 turns it off. A margin over half would have it undo its own work.
 pub data StackShape {
   registers: RegisterCount = 8,
+  margin: Size = 2,
   max_depth: Size = 1024,  // This counts the entries in memory too.
-}
+} where 2 * margin <= registers, "the margin can be at most half of the registers"
 
 // An entry that's moved from the registers to memory, or back.
 pub type Move = spill | fill
@@ -49,6 +51,12 @@ pub fn Stack.obstacle(self, taken: u8, left: u8) -> Obstacle? {
   }
 
   none
+}
+
+// Returns the move that the background hardware would make if the bus were free.
+pub fn Stack.wanted_move(self) -> Move? {
+  if @held() > @shape.registers - @shape.margin { return :spill }
+  if @held() < @shape.margin and not @spilled.is_empty() { :fill } else { none }
 }
 
 pub fn Stack.push(edit self, value: u32) {

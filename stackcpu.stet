@@ -1,7 +1,8 @@
 // A two-stack processor that packs six five-bit opcodes into each word, and spills its on-chip
 // stacks to memory while the bus is idle.
 //
-// The bus carries one word in a cycle, and a cycle either runs one operation or stalls.
+// The bus carries one word in a cycle, and a cycle either runs one operation or stalls. An
+// operation that doesn't use the bus leaves it to the background hardware.
 
 pub module
 
@@ -25,7 +26,7 @@ pub data Transfer { stack: StackName, move: Move }
 
 // What happened in one cycle.
 pub type Cycle =
-  | ran(Op)
+  | ran(Op, Transfer?)     // The background hardware may have used the idle bus.
   | stalled(Op, Transfer)  // The operation had to wait for this transfer.
 
 pub type Problem = bad_address(u32) | underflow(StackName) | overflow(StackName)
@@ -48,7 +49,13 @@ Fault is Shown {
 }
 
 // Each cycle is counted as one of a fetch, another operation or a stall.
-pub data Counts { cycles: Size = 0, fetches: Size = 0, operations: Size = 0, stalls: Size = 0 }
+pub data Counts {
+  cycles: Size = 0,
+  fetches: Size = 0,
+  operations: Size = 0,
+  stalls: Size = 0,
+  background_transfers: Size = 0,  // These take no cycles of their own.
+}
 
 pub data Report {
   results: List<u32>,  // The data stack, from the bottom up.
@@ -109,7 +116,19 @@ pub fn Machine.step(edit self) -> Cycle? fails Fault {
   @execute(op)
   if op == :fetch { @counts.fetches += 1 } else { @counts.operations += 1 }
   @counts.cycles += 1
-  :ran(op)
+  background = if op.kind == :memory { none } else { @background_transfer() }
+  if background is some(transfer) {
+    @make(transfer)
+    @counts.background_transfers += 1
+  }
+
+  :ran(op, background)
+}
+
+// Returns what the background hardware would do with an idle bus. The data stack goes first.
+fn Machine.background_transfer(self) -> Transfer? {
+  if @data_stack.wanted_move() is some(move) { return Transfer { stack: :data_stack, move } }
+  Transfer { stack: :return_stack, move: try @return_stack.wanted_move() }
 }
 
 // Returns the transfer that op has to wait for, if there is one. The data stack goes first.

@@ -85,18 +85,63 @@ test "a short jump at the end of a page lands in the next one" {
   expect machine.word_address == 0b110
 }
 
-const three = StackShape { registers: 3 }
+const no_background = StackShape { registers: 3, margin: 0 }
+const eager = StackShape { registers: 3, margin: 1 }
+const data_spill = Transfer { stack: :data_stack, move: :spill }
+const data_fill = Transfer { stack: :data_stack, move: :fill }
 
 test "full registers stall a push, and empty ones stall a pop" {
   words = [word([:literal, :dup, :dup, :dup, :add, :add]), 5, word([:add, :halt])]
-  var machine = Machine(words, Config { data_stack: three })
-  expect cycles_of(edit machine).filter(cycle => cycle is :stalled(_, _)) == [
-    :stalled(:dup, Transfer { stack: :data_stack, move: :spill }),
-    :stalled(:add, Transfer { stack: :data_stack, move: :fill }),
-  ]
+  var machine = Machine(words, Config { data_stack: no_background })
+  expect cycles_of(edit machine).filter(cycle => cycle is :stalled(_, _))
+    == [:stalled(:dup, data_spill), :stalled(:add, data_fill)]
 
   report = machine.report()
   expect report.results == [20] and report.counts.stalls == 2 and report.deepest_data == 4
+}
+
+test "idle cycles spill and fill ahead of need" {
+  words = [word([:literal, :dup, :dup, :dup, :drop, :drop]), 5, word([:drop, :halt])]
+  var machine = Machine(words, Config { data_stack: eager })
+  expect cycles_of(edit machine) == [
+    :ran(:fetch, none),
+    :ran(:literal, none),
+    :ran(:dup, none),
+    :ran(:dup, data_spill),
+    :ran(:dup, data_spill),
+    :ran(:drop, none),
+    :ran(:drop, data_fill),
+    :ran(:fetch, none),
+    :ran(:drop, data_fill),
+    :ran(:halt, none),
+  ]
+
+  expect machine.counts == Counts { cycles: 10, fetches: 2, operations: 8, background_transfers: 4 }
+}
+
+test "a waiting spill gives way to fetches and memory operations, until a push has no room" {
+  words = [word([:literal; 3]), 0, 0, 0, word([:load, :literal, :store, :halt]), 1]
+  var machine = Machine(words, Config { data_stack: eager })
+  expect cycles_of(edit machine)[3..] == [
+    :ran(:literal, none),  // The registers are full from here on.
+    :ran(:fetch, none),
+    :ran(:load, none),
+    :stalled(:literal, data_spill),
+    :ran(:literal, none),
+    :ran(:store, none),
+    :ran(:halt, none),
+  ]
+}
+
+test "when both stacks want the idle bus, the data stack has it first" {
+  // Each stack wants a spill as soon as it holds three entries.
+  shape = StackShape { registers: 4, margin: 2 }
+  first = word([:literal, :to_return, :literal, :to_return])
+  second = word([:literal, :literal, :literal, :literal, :to_return, :halt])
+  words = [first, 1, 2, second, 3, 4, 5, 6]
+  var machine = Machine(words, Config { data_stack: shape, return_stack: shape })
+  expect cycles_of(edit machine).last_items(2)
+    == [:ran(:to_return, data_spill), :ran(:halt, Transfer { stack: :return_stack, move: :spill })]
 }
 
 test "an address outside memory is a fault" {
