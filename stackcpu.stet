@@ -48,6 +48,15 @@ Fault is Shown {
   }
 }
 
+// The program was still running when the caller's max_cycles had been used.
+pub data OutOfCycles { max_cycles: Size }
+
+OutOfCycles is Shown {
+  fn text(self) -> Text {
+    "the program didn't halt within max_cycles, which is {@max_cycles}"
+  }
+}
+
 // Each cycle is counted as one of a fetch, another operation or a stall.
 pub data Counts {
   cycles: Size = 0,
@@ -76,6 +85,15 @@ pub type Machine {
   return_stack: Stack,
 }
 
+// Runs a program until it halts. To trace it, resume it or read its memory, use a Machine.
+pub fn run(take words: List<u32>, max_cycles: Size, config: Config = Config {}) -> Report
+    fails Fault | OutOfCycles {
+  var machine = Machine(words, config)
+  machine.run_for(max_cycles)
+  if not machine.is_halted { fail OutOfCycles { max_cycles } }
+  machine.report()
+}
+
 // The words are all of the memory that the program can address, and it starts at the first.
 pub fn Machine.new(take words: List<u32>, config: Config = Config {}) -> Machine {
   require words.size <= u32.max_value()
@@ -100,6 +118,13 @@ pub fn Machine.report(self) -> Report {
 // Returns the operation that the next cycle will try to run.
 pub fn Machine.next_op(self) -> Op {
   if @slot < slots_per_word { isa.op_at(@word, @slot) } else { :fetch }
+}
+
+// Runs this many more cycles, or fewer if the machine halts or faults.
+pub fn Machine.run_for(edit self, cycles: Size) fails Fault {
+  for _ in 0..cycles {
+    if @step() is none { break }
+  }
 }
 
 // Runs one cycle, or returns none if the machine has halted. A fault changes nothing.

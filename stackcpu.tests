@@ -11,11 +11,7 @@ fn cycles_of(edit machine: Machine) -> List<Cycle> {
   cycles
 }
 
-fn results_of(words: [u32]) -> List<u32> {
-  var machine = Machine(words)
-  _ = cycles_of(edit machine)
-  machine.report().results
-}
+fn results_of(words: [u32]) -> List<u32> { run(words, 100_000).results }
 
 // Pushes the inputs, runs the operations, and returns the data stack.
 fn after(inputs: [u32], ops: [Op]) -> List<u32> {
@@ -164,4 +160,20 @@ test "a stack that underflows or overflows is a fault" {
 test "a fault says what went wrong" {
   fault = Fault { problem: :underflow(:data_stack), op: :add, address: 2 }
   expect "{fault}" == "add can't run after word 2 was fetched: the data stack has too few entries"
+}
+
+test "a program has to halt within its cycles" {
+  words = [word([:nop, :halt])]
+  expect run(words, 3).counts.cycles == 3
+  expect run(words, 2) fails OutOfCycles { max_cycles: 2 }
+  expect run(words, 0) fails OutOfCycles { max_cycles: 0 }
+}
+
+test "a machine can be paused after any cycle, even in a stall" {
+  words = [word([:literal, :dup, :dup, :dup, :add, :add]), 5, word([:add, :halt])]
+  config = Config { data_stack: no_background }
+  var machine = Machine(words, config)
+  machine.run_for(each(0..14))
+  machine.run_for(100)
+  expect machine.report() == run(words, 100, config)
 }
