@@ -1,0 +1,104 @@
+// Runs generated programs on the real machine and on the plain model, and compares every cycle.
+import random
+import stackcpu { Config, Cycle, Machine, Op, Problem, StackShape }
+import ./model { Model }
+
+type Outcome = cycle(Cycle) | fault(Problem)
+
+fn real_outcome(edit machine: Machine) -> Outcome {
+  cycle = machine.step() catch fault { return :fault(fault.problem) }
+  :cycle(cycle else panic("the machine halted before the model did"))
+}
+
+fn model_outcome(edit model: Model) -> Outcome {
+  :cycle(model.step() catch problem { return :fault(problem) })
+}
+
+// Returns what happened in each cycle, once the two have agreed on it.
+fn compare(words: [u32], config: Config, max_cycles: Size) -> List<Outcome> {
+  var machine = Machine(words, config), model = Model(words, config), outcomes = List<Outcome>()
+  while outcomes.size < max_cycles and not model.is_halted {
+    outcome = real_outcome(edit machine)
+    expect outcome == model_outcome(edit model)
+    expect machine.report() == model.report() and machine.counter == model.counter
+    outcomes.push(outcome)
+    if outcome is :fault(_) { break }
+  }
+
+  expect machine.memory == model.memory and machine.is_halted == model.is_halted
+
+  // Running the cycles in one call has to leave the machine just as stepping through them did.
+  var unwatched = Machine(words, config)
+  unwatched.run_for(max_cycles) catch fault { expect outcomes.last() == :fault(fault.problem) }
+  expect unwatched == machine
+  outcomes
+}
+
+fn any_shape(edit rng: random.Rng) -> StackShape {
+  registers = [3, 3, 4, 4, 5, 8, 63, 64][rng.below(8)]
+  max_depth = if rng.below(4) == 0 { rng.below(40) } else { 1000 }
+  StackShape { registers, margin: rng.below(registers / 2 + 1), max_depth }
+}
+
+// Random words fault within a few cycles. These first stock both stacks, and keep their literals
+// and jumps inside memory.
+fn lively_program(edit rng: random.Rng) -> List<u32> {
+  size = 128
+  stocked_size = rng.below(60)
+
+  // A run of one operation drains or floods a stack, which an even mix seldom does.
+  favorite = [Op.from_return, :to_return, :add, :rotate, :over, :store][rng.below(6)]
+  var words = List<u32>()
+  stocking: List<Op> = [:literal, :dup, :to_return, :literal, :literal, :dup]
+  while words.size < size {
+    var bits = 0, literals = List<u32>()
+    for slot in 0..6 {
+      var op = if rng.below(3) == 0 { favorite } else { Op.all[rng.below(32)] }
+      if words.size < stocked_size { op = stocking[slot] }
+      if op is :halt | :fetch | :exit and rng.below(4) > 0 { op = :literal }
+      bits |= Int(op) << (27 - 5 * slot)
+      if op == :literal { literals.push(u32(rng.below(size))) }
+      if op is :jump | :call | :jump_if_zero | :count_down {
+        bits |= rng.between(words.size, size) % (1 << (27 - 5 * slot))
+        break
+      }
+    }
+
+    words.push(u32(bits))
+    words.extend(literals)
+  }
+
+  words
+}
+
+fn compare_lively(seed: Int) -> List<Outcome> {
+  var rng = random.new(seed)
+  config = Config { data_stack: any_shape(edit rng), return_stack: any_shape(edit rng) }
+  compare(lively_program(edit rng), config, 400)
+}
+
+test "any words run as they do on the model" (words: List<u32>, config: Config) {
+  _ = compare(words, config, 200)
+}
+
+test "lively programs run as they do on the model" (seed: Int) { _ = compare_lively(seed) }
+
+test "the lively programs reach every operation, transfer and fault" {
+  var seen = Set<Text>()
+  for seed in 0..300 {
+    for outcome in compare_lively(seed) {
+      match outcome {
+        :cycle(:ran(op, background)) => {
+          seen.add(op.name)
+          if background is some(transfer) { seen.add("background {transfer}") }
+        }
+        :cycle(:stalled(_, transfer)) => seen.add("forced {transfer}")
+        :fault(:bad_address(_)) => seen.add("bad address")
+        :fault(problem) => seen.add("{problem}")
+      }
+    }
+  }
+
+  // There are 32 operations, 4 transfers that can each be forced or not, and 5 faults.
+  expect seen.size == 32 + 8 + 5
+}

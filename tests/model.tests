@@ -1,0 +1,205 @@
+// A slow, plain version of the processor, which calls none of the package's code.
+//
+// Its stacks are lists that never move an entry, and it only counts how many would be in registers.
+// So if the real machine agrees with it, spilling hasn't changed what was popped.
+import stackcpu {
+  Config, Counts, Cycle, Move, Op, Problem, Report, StackName, StackShape, Transfer,
+}
+
+const words_wrap_at = 1 << 32
+
+// In the order of their opcodes, each with what it takes from and leaves on the data stack, and
+// then the return stack.
+const effects = """
+  fetch 0000  nop 0000  halt 0000  exit 0010  jump 0000  call 0001  jump_if_zero 1000
+  count_down 0011  literal 0100  load 1100  store 2000  dup 1200  drop 1000  swap 2200  over 2300
+  rotate 3300  to_return 1001  from_return 0110  copy_return 0111  increment 1100  decrement 1100
+  invert 1100  add 2100  subtract 2100  multiply 2100  bit_and 2100  bit_or 2100  bit_xor 2100
+  shift_left 2100  shift_right 2100  equal 2100  less 2100
+  """
+
+const effect_words: List<Text> = effects.words().map(word => "{word}")
+
+type PlainStack {
+  name: StackName,
+  shape: StackShape,
+  items: List<Int> = [],
+  held: Int = 0,
+  deepest: Int = 0,
+}
+
+fn PlainStack.push(edit self, value: Int) {
+  @items.push(value.floor_mod(words_wrap_at))
+  @held += 1
+  @deepest = max(@deepest, @items.size)
+}
+
+fn PlainStack.pop(edit self) -> Int {
+  @held -= 1
+  @items.pop() else panic("the model checks for underflow first")
+}
+
+fn PlainStack.make(edit self, move: Move) -> Transfer {
+  @held += if move == :fill { 1 } else { -1 }
+  Transfer { stack: @name, move }
+}
+
+fn PlainStack.stall(edit self, taken: Int, left: Int) -> Transfer? fails Problem {
+  if @items.size < taken { fail :underflow(@name) }
+  if @items.size - taken + left > @shape.max_depth { fail :overflow(@name) }
+  if @held < taken { return @make(:fill) }
+  if @held - taken + left > @shape.registers { return @make(:spill) }
+  none
+}
+
+fn PlainStack.background(edit self) -> Transfer? {
+  if @shape.registers - @held < @shape.margin { return @make(:spill) }
+  if @held < @shape.margin and @held < @items.size { return @make(:fill) }
+  none
+}
+
+pub type Model {
+  pub memory: List<u32>,
+  pub counter: Int = 0,
+  pub is_halted: Bool = false,
+  counts: Counts = Counts {},
+  bits: List<Int> = [],  // What's left of the word, from the top bit down.
+  values: PlainStack,
+  returns: PlainStack,
+}
+
+pub fn Model.new(words: [u32], config: Config) -> Model {
+  Model {
+    memory: words,
+    values: PlainStack { name: :data_stack, shape: config.data_stack },
+    returns: PlainStack { name: :return_stack, shape: config.return_stack },
+  }
+}
+
+pub fn Model.report(self) -> Report {
+  Report {
+    results: @values.items.map(item => u32(item)),
+    counts: @counts,
+    deepest_data: @values.deepest,
+    deepest_return: @returns.deepest,
+  }
+}
+
+fn number_of(bits: [Int]) -> Int {
+  var number = 0
+  for bit in bits { number = number * 2 + bit }
+  number
+}
+
+fn bits_of(number: Int) -> List<Int> { List.filled_by(32, i => (number >> (31 - i)) & 1) }
+
+fn signed(value: Int) -> Int {
+  if value < 1 << 31 { value } else { value - words_wrap_at }
+}
+
+pub fn Model.step(edit self) -> Cycle fails Problem {
+  opcode = if @bits.size < 5 { 0 } else { number_of(@bits[..5]) }
+  op = Op.from_name(effect_words[2 * opcode]) else panic("the model has a wrong name")
+  effect = effect_words[2 * opcode + 1].bytes.map(digit => Int(digit - '0'))
+
+  forced = @values.stall(effect[0], effect[1]) else @returns.stall(effect[2], effect[3])
+  if forced is some(transfer) {
+    @counts.cycles += 1
+    @counts.stalls += 1
+    return :stalled(op, transfer)
+  }
+
+  if op is :fetch | :literal and @counter >= @memory.size { fail :bad_address(u32(@counter)) }
+  if op is :load | :store and @values.items.last() is some(address) and address >= @memory.size {
+    fail :bad_address(u32(address))
+  }
+
+  @bits.remove_range(0, min(5, @bits.size))
+  @execute(op)
+  @counts.cycles += 1
+  if op == :fetch { @counts.fetches += 1 } else { @counts.operations += 1 }
+  if op is :fetch | :literal | :load | :store { return :ran(op, none) }
+
+  background = @values.background() else @returns.background()
+  if background is not none { @counts.background_transfers += 1 }
+  :ran(op, background)
+}
+
+fn Model.next_word(edit self) -> Int {
+  @counter += 1
+  @memory[@counter - 1]
+}
+
+fn Model.jump_if(edit self, is_taken: Bool) {
+  if is_taken {
+    @counter = number_of(bits_of(@counter)[..32 - @bits.size] + @bits)
+  }
+
+  @bits = []
+}
+
+fn Model.execute(edit self, op: Op) {
+  match op {
+    :fetch => @bits = bits_of(@next_word())
+    :nop => {}
+    :halt => @is_halted = true
+    :exit => (@counter, @bits) = (@returns.pop(), [])
+    :jump => @jump_if(true)
+    :call => {
+      @returns.push(@counter)
+      @jump_if(true)
+    }
+    :jump_if_zero => @jump_if(@values.pop() == 0)
+    :count_down => {
+      count = @returns.pop()
+      if count != 0 { @returns.push(count - 1) }
+      @jump_if(count != 0)
+    }
+    :literal => @values.push(@next_word())
+    :from_return => @values.push(@returns.pop())
+    :copy_return => @values.push(@returns.items[@returns.items.size - 1])
+    else => @execute_on(op, @values.pop())
+  }
+}
+
+// Runs an operation whose top operand has been popped.
+fn Model.execute_on(edit self, op: Op, b: Int) {
+  results: List<Int> = match op {
+    :load => [Int(@memory[b])]
+    :dup => [b, b]
+    :drop => []
+    :to_return => {
+      @returns.push(b)
+      []
+    }
+    :increment => [b + 1]
+    :decrement => [b - 1]
+    :invert => [-1 - b]
+    else => @results_of_two(op, @values.pop(), b)
+  }
+
+  for value in results { @values.push(value) }
+}
+
+fn Model.results_of_two(edit self, op: Op, a: Int, b: Int) -> List<Int> {
+  match op {
+    :store => {
+      @memory[b] = u32(a)
+      []
+    }
+    :swap => [b, a]
+    :over => [a, b, a]
+    :rotate => [a, b, @values.pop()]
+    :add => [a + b]
+    :subtract => [a - b]
+    :multiply => [Int(i128(a) * b % words_wrap_at)]
+    :bit_and => [a & b]
+    :bit_or => [a | b]
+    :bit_xor => [a ^ b]
+    :shift_left => [a * 2.pow(b % 32)]
+    :shift_right => [a / 2.pow(b % 32)]
+    :equal => [Int(a == b)]
+    :less => [Int(signed(a) < signed(b))]
+    else => panic("{op} doesn't take two operands")
+  }
+}
