@@ -6,6 +6,7 @@
 
 pub module
 
+import ./assembler
 import ./isa { slots_per_word }
 import ./stack { Stack }
 
@@ -16,6 +17,8 @@ pub type Kind = isa.Kind
 pub type Slot = isa.Slot
 pub type StackShape = stack.StackShape
 pub type Move = stack.Move
+pub type AssemblyError = assembler.AssemblyError
+pub type Mistake = assembler.Mistake
 
 pub data Config { data_stack: StackShape = StackShape {}, return_stack: StackShape = StackShape {} }
 
@@ -84,6 +87,9 @@ pub type Machine {
   data_stack: Stack,
   return_stack: Stack,
 }
+
+// Packs a program's text into words. README.md describes the notation.
+pub fn assemble(source: Str) -> List<u32> fails AssemblyError { assembler.assemble(source) }
 
 // Runs a program until it halts. To trace it, resume it or read its memory, use a Machine.
 pub fn run(take words: List<u32>, max_cycles: Size, config: Config = Config {}) -> Report

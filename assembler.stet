@@ -1,0 +1,233 @@
+// Turns text into packed words. README.md describes the notation.
+import ./isa { Op, Slot, slots_per_word }
+
+pub type Mistake =
+  | unknown_word
+  | bad_number
+  | bad_label
+  | missing_operand
+  | repeated_label
+  | unknown_label
+  | out_of_reach
+  | too_large
+
+// `token` is the part of the source that's at fault.
+pub data AssemblyError { line: Int, token: Text, mistake: Mistake }
+
+AssemblyError is Shown {
+  fn text(self) -> Text {
+    what = match @mistake {
+      :unknown_word => "isn't an operation, a number, a label or a directive"
+      :bad_number => "isn't a number that fits here"
+      :bad_label => "isn't a name of letters, digits and underscores that starts with no digit"
+      :missing_operand => "needs an operand after it"
+      :repeated_label => "is defined twice"
+      :unknown_label => "isn't defined"
+      :out_of_reach => "is too far away, even for a jump that has a word to itself"
+      :too_large => "would go past the last 32-bit address"
+    }
+
+    "line {@line}: {@token} {what}"
+  }
+}
+
+type Token { text: Str, line: Int }
+
+fn Token.error(self, mistake: Mistake) -> AssemblyError {
+  AssemblyError { line: @line, token: @text, mistake }
+}
+
+// A label is known by the order in which it was defined.
+type Value = number(u32) | label(Size)
+
+type Statement =
+  | label(Size)
+  | plain(Op)
+  | literal(Value)
+  | jump(Op, Size)
+  | data(Value)
+  | zeros(u32)
+
+// `token` is the position of the last token of the statement.
+type Item { statement: Statement, token: Size, starts_word: Bool = false }
+
+pub fn assemble(source: Str) -> List<u32> fails AssemblyError {
+  tokens = tokens_of(source)
+  labels = labels_in(tokens)
+  var items = parse(tokens, labels)
+
+  // How far a jump reaches depends on its slot, and where its label is depends on the other jumps.
+  // So pack tightly, give a new word to each jump that falls short, and try again.
+  loop {
+    layout = lay_out(items, labels.size, tokens)
+    var all_reach = true
+    for i, place in layout.places {
+      :jump(_, label) = items[i].statement else continue
+      target = layout.labels[label]
+      if isa.jump_target(target, place.slot, place.counter) == target { continue }
+      if items[i].starts_word { fail tokens[items[i].token].error(:out_of_reach) }
+      items[i].starts_word = true
+      all_reach = false
+    }
+
+    if all_reach { return encode(items, layout) }
+  }
+}
+
+fn tokens_of(source: Str) -> List<Token> {
+  var tokens = List<Token>()
+  for index, line in source.lines() {
+    (code, _) = line.cut(';')
+    for text in code.words() { tokens.push(Token { text, line: index + 1 }) }
+  }
+
+  tokens
+}
+
+// Numbers the labels in the order of their definitions.
+fn labels_in(tokens: [Token]) -> Map<Text, Size> {
+  var labels = Map<Text, Size>()
+  for token in tokens {
+    name = token.text.strip_suffix(":") else continue
+    if not is_name(name) { fail token.error(:bad_label) }
+    if labels.has(name) { fail token.error(:repeated_label) }
+    labels.put(name, labels.size)
+  }
+
+  labels
+}
+
+fn is_name(text: Str) -> Bool {
+  first = text.get(0) else return false
+  not first.is_digit() and text.bytes.all(c => c.is_letter() or c.is_digit() or c == '_')
+}
+
+fn parse(tokens: [Token], labels: Map<Text, Size>) -> List<Item> {
+  var items = List<Item>(), next: Size = 0
+  while next < tokens.size {
+    token = tokens[next]
+    op = Op.from_name(token.text)
+    has_operand = op?.kind == :jump or token.text is "literal" | ".word" | ".zeros"
+    if has_operand { next += 1 }
+    operand = tokens.get(next) else fail token.error(:missing_operand)
+
+    statement: Statement = match (op, token.text) {
+      (some(:literal), _) => :literal(value_of(operand, labels))
+      (some(named), _) if named.kind == :jump => :jump(named, label_of(operand, labels))
+      (some(named), _) => :plain(named)
+      (_, ".word") => :data(value_of(operand, labels))
+      (_, ".zeros") => :zeros(unsigned_of(operand.text) else fail operand.error(:bad_number))
+      else => if token.text.strip_suffix(":") is some(name) {
+        :label(labels.get(name) else panic("labels_in found every definition"))
+      } else if looks_like_number(token) {
+        :literal(value_of(token, labels))
+      } else {
+        fail token.error(:unknown_word)
+      }
+    }
+
+    items.push(Item { statement, token: next })
+    next += 1
+  }
+
+  items
+}
+
+fn looks_like_number(token: Token) -> Bool { token.text.get(0) is some('0'..='9' | '-') }
+
+fn label_of(token: Token, labels: Map<Text, Size>) -> Size {
+  labels.get(token.text) else fail token.error(:unknown_label)
+}
+
+fn value_of(token: Token, labels: Map<Text, Size>) -> Value {
+  if not looks_like_number(token) { return :label(label_of(token, labels)) }
+  :number(number_of(token.text) else fail token.error(:bad_number))
+}
+
+// A negative number is stored in two's complement.
+fn number_of(text: Str) -> u32? {
+  digits = text.strip_prefix("-") else return unsigned_of(text)
+  u32.wrap(try i32.of(-Int(try unsigned_of(digits))))
+}
+
+fn unsigned_of(text: Str) -> u32? {
+  u32.of(
+    try if text.strip_prefix("0x") is some(hex) {
+      hex.parse_digits(16)
+    } else {
+      text.parse_digits(10)
+    }
+  )
+}
+
+// Where an item goes. `counter` is the program counter as an operation starts, which is also where
+// a literal's value goes. Data has only an address.
+type Place { address: u32, slot: Slot = 0, counter: u32 = 0 }
+
+type Layout { places: List<Place>, labels: List<u32>, size: u32 }
+
+fn lay_out(items: [Item], label_count: Size, tokens: [Token]) -> Layout {
+  var places = List<Place>(), labels = List.filled(label_count, u32(0))
+  var size: u32 = 0, word_address: u32 = 0, slot = slots_per_word
+  for item in items {
+    token = tokens[item.token]
+    if item.statement is :plain(_) | :literal(_) | :jump(_, _) {
+      if slot == slots_per_word or item.starts_word {
+        (word_address, slot) = (size, 0)
+        size = size.checked_add(1) else fail token.error(:too_large)
+      }
+
+      places.push(Place { address: word_address, slot, counter: size })
+    } else {
+      places.push(Place { address: size })
+    }
+
+    if item.statement is :label(label) { labels[label] = size }
+    size = size.checked_add(item.statement.extra_words()) else fail token.error(:too_large)
+    slot = if item.statement.ends_word() { slots_per_word } else { slot + 1 }
+  }
+
+  Layout { places, labels, size }
+}
+
+// How many whole words it takes, apart from any slot.
+table Statement.extra_words(self) -> u32 {
+  :literal(_) or :data(_) => 1
+  :zeros(count)           => count
+  else                    => 0
+}
+
+// Whether the next operation has to go in a new word.
+table Statement.ends_word(self) -> Bool {
+  :plain(:fetch | :exit | :halt) => true
+  :plain(_) or :literal(_)       => false
+  else                           => true
+}
+
+fn encode(items: [Item], layout: Layout) -> List<u32> {
+  var words = List.filled(layout.size, u32(0))
+  for i, place in layout.places {
+    match items[i].statement {
+      :plain(op) => words[place.address] |= isa.in_slot(op, place.slot)
+      :literal(value) => {
+        words[place.address] |= isa.in_slot(:literal, place.slot)
+        words[place.counter] = layout.bits_of(value)
+      }
+      :jump(op, label) => {
+        address = layout.labels[label] & isa.address_mask(place.slot)
+        words[place.address] |= isa.in_slot(op, place.slot) | address
+      }
+      :data(value) => words[place.address] = layout.bits_of(value)
+      :label(_) | :zeros(_) => {}
+    }
+  }
+
+  words
+}
+
+fn Layout.bits_of(self, value: Value) -> u32 {
+  match value {
+    :number(number) => number
+    :label(label) => @labels[label]
+  }
+}

@@ -1,0 +1,91 @@
+import random
+import stackcpu { AssemblyError, assemble, run }
+
+fn results_of(source: Str) -> List<u32> { run(assemble(source), 100_000).results }
+
+test "operations are packed six to a word, with their literals after it" {
+  expect assemble("") == []
+  expect assemble("7 dup multiply literal 0x10 add nop halt ; a comment")
+    == [0b01000_01011_11000_01000_10110_00001_00, 7, 16, 0b00010_00000_00000_00000_00000_00000_00]
+}
+
+test "data, zeros and labels start a new word" {
+  words = assemble("nop here: nop .word here .zeros 2 .word -1 .word end nop end:")
+  expect words == [1 << 27, 1 << 27, 1, 0, 0, 0xffff_ffff, 8, 1 << 27]
+}
+
+test "a label can be pushed, and then loaded from or jumped to" {
+  expect results_of("literal answer load halt answer: .word 42") == [42]
+  expect results_of("literal there to_return exit 1 there: 2 halt") == [2]
+}
+
+test "a jump stays in the last slot only if two bits can reach its label" {
+  nops = 0b00001_00001_00001_00001_00001 << 7
+  jump = 0b00100
+  expect assemble("nop nop nop nop nop jump end .zeros 2 end:") == [u32(nops | jump << 2 | 3), 0, 0]
+  expect assemble("nop nop nop nop nop jump end .zeros 3 end:")
+    == [u32(nops), u32(jump << 27 | 5), 0, 0, 0]
+}
+
+test "a jump is moved if moving another takes its label out of reach" {
+  source = """
+    nop nop nop nop nop jump near
+    back: nop nop nop nop nop jump far
+    .zeros 1
+    near: 1 jump back
+    far: 2 halt
+    """
+  expect results_of(source) == [1, 2]
+}
+
+// The blocks are laid out in order, and each pushes its number and jumps to the next of a shuffle.
+test "every jump lands on its label, from any slot and at any distance" (seed: Int) {
+  var rng = random.new(seed), order = List.filled_by(30, i => u32(i))
+  rng.shuffle(edit order)
+  var source = "jump block{order[0]}\n"
+  for block in 0..30 {
+    position = order.find(u32(block)) else panic("a shuffle keeps every block")
+    next = if order.get(position + 1) is some(number) { "block{number}" } else { "end" }
+    jump = ["jump", "call", "0 jump_if_zero", "1 to_return count_down"][rng.below(4)]
+    gap = [0, 0, 1, 2, 60, 3000][rng.below(6)]
+    source.add("block{block}: {block} {"nop ".repeat(rng.below(7))} {jump} {next} .zeros {gap}\n")
+  }
+
+  expect results_of(source + "end: halt") == order
+}
+
+test "a number has to fit in 32 bits" {
+  expect results_of("4294967295 -2147483648 0xAbc -0 halt") == [0xffff_ffff, 0x8000_0000, 0xabc, 0]
+  token = each("4294967296", "-2147483649", "0x", "-", "12a", "99999999999999999999999")
+  expect assemble(token) fails AssemblyError { mistake: :bad_number, .. }
+}
+
+test "a mistake is reported with its line and its token" {
+  (source, line, token, mistake) = each(
+    ("nop\n\ndupe", 3, "dupe", stackcpu.Mistake.unknown_word),
+    ("nop\r\njump", 2, "jump", :missing_operand),
+    ("call nowhere", 1, "nowhere", :unknown_label),
+    ("a:\na:", 2, "a:", :repeated_label),
+    ("1st:", 1, "1st:", :bad_label),
+    (":", 1, ":", :bad_label),
+    (".zeros -1", 1, "-1", :bad_number),
+    ("jump far .zeros 0x8000000 far:", 1, "far", :out_of_reach),
+    (".zeros 0xffffffff\nnop", 2, "nop", :too_large),
+  )
+
+  error = assemble(source).size catch error {
+    expect error == AssemblyError { line, token, mistake }
+    return
+  }
+
+  panic("{source} was assembled into {error} words")
+}
+
+test "a mistake says what's wrong" {
+  error = AssemblyError { line: 4, token: "again", mistake: :unknown_label }
+  expect "{error}" == "line 4: again isn't defined"
+}
+
+test "no text makes it panic" (source: Str) {
+  _ = assemble(source) catch _ { return }
+}
