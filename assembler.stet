@@ -40,38 +40,26 @@ fn Token.error(self, mistake: Mistake) -> AssemblyError {
 // A label is known by the order in which it was defined.
 type Value = number(u32) | label(Size)
 
-type Statement =
-  | label(Size)
-  | plain(Op)
-  | literal(Value)
-  | jump(Op, Size)
-  | data(Value)
-  | zeros(u32)
+type Statement = label | plain(Op) | literal(Value) | jump(Op, Size) | data(Value) | zeros(u32)
 
-// `token` is the position of the last token of the statement.
-type Item { statement: Statement, token: Size, starts_word: Bool = false }
+// `token` is the last token of the statement.
+type Item { statement: Statement, token: Token }
 
 pub fn assemble(source: Str) -> List<u32> fails AssemblyError {
   tokens = tokens_of(source)
   labels = labels_in(tokens)
-  var items = parse(tokens, labels)
+  items = parse(tokens, labels)
 
   // How far a jump reaches depends on its slot, and where its label is depends on the other jumps.
-  // So pack tightly, give a new word to each jump that falls short, and try again.
-  loop {
-    layout = lay_out(items, labels.size, tokens)
-    var all_reach = true
-    for i, place in layout.places {
-      :jump(_, label) = items[i].statement else continue
-      target = layout.labels[label]
-      if isa.jump_target(target, place.slot, place.counter) == target { continue }
-      if items[i].starts_word { fail tokens[items[i].token].error(:out_of_reach) }
-      items[i].starts_word = true
-      all_reach = false
-    }
+  // Giving every jump a new word shows how far ahead each label could be. A jump then shares a word
+  // only if it would reach that far, so no choice ever has to be undone.
+  loose = lay_out(items, (_, _, _) => false)
+  layout = lay_out(items, (so_far, label, place) => {
+    distance = Int(loose.labels[label]) - loose.places[so_far.places.size].counter
+    place.reaches(so_far.labels.get(label) else (place.counter + distance))
+  })
 
-    if all_reach { return encode(items, layout) }
-  }
+  encode(items, layout)
 }
 
 fn tokens_of(source: Str) -> List<Token> {
@@ -117,16 +105,12 @@ fn parse(tokens: [Token], labels: Map<Text, Size>) -> List<Item> {
       (some(named), _) => :plain(named)
       (_, ".word") => :data(value_of(operand, labels))
       (_, ".zeros") => :zeros(unsigned_of(operand.text) else fail operand.error(:bad_number))
-      else => if token.text.strip_suffix(":") is some(name) {
-        :label(labels.get(name) else panic("labels_in found every definition"))
-      } else if looks_like_number(token) {
-        :literal(value_of(token, labels))
-      } else {
-        fail token.error(:unknown_word)
-      }
+      _ if token.text.ends_with(":") => :label
+      _ if looks_like_number(token) => :literal(value_of(token, labels))
+      else => fail token.error(:unknown_word)
     }
 
-    items.push(Item { statement, token: next })
+    items.push(Item { statement, token: operand })
     next += 1
   }
 
@@ -151,43 +135,52 @@ fn number_of(text: Str) -> u32? {
 }
 
 fn unsigned_of(text: Str) -> u32? {
-  u32.of(
-    try if text.strip_prefix("0x") is some(hex) {
-      hex.parse_digits(16)
-    } else {
-      text.parse_digits(10)
-    }
-  )
+  radix = if text.starts_with("0x") { 16 } else { 10 }
+  u32.of(try text.trim_prefix("0x").parse_digits(radix))
 }
 
 // Where an item goes. `counter` is the program counter as an operation starts, which is also where
 // a literal's value goes. Data has only an address.
 type Place { address: u32, slot: Slot = 0, counter: u32 = 0 }
 
-type Layout { places: List<Place>, labels: List<u32>, size: u32 }
+// Whether a jump here can go to the target.
+fn Place.reaches(self, target: Int) -> Bool {
+  u32.of(target) is some(address) and isa.jump_target(address, @slot, @counter) == address
+}
 
-fn lay_out(items: [Item], label_count: Size, tokens: [Token]) -> Layout {
-  var places = List<Place>(), labels = List.filled(label_count, u32(0))
-  var size: u32 = 0, word_address: u32 = 0, slot = slots_per_word
+// There's a place for each item, and an address for each label.
+type Layout { places: List<Place> = [], labels: List<u32> = [], size: u32 = 0 }
+
+// `may_share` decides whether a jump to a label can have a place in a word that's partly full.
+fn lay_out(items: [Item], may_share: fn(Layout, Size, Place) -> Bool) -> Layout {
+  var layout = Layout {}, word_address: u32 = 0, slot = slots_per_word
   for item in items {
-    token = tokens[item.token]
+    var place = Place { address: layout.size }
     if item.statement is :plain(_) | :literal(_) | :jump(_, _) {
-      if slot == slots_per_word or item.starts_word {
-        (word_address, slot) = (size, 0)
-        size = size.checked_add(1) else fail token.error(:too_large)
+      if slot < slots_per_word and item.statement is :jump(_, label) {
+        shared = Place { address: word_address, slot, counter: layout.size }
+        if not may_share(layout, label, shared) { slot = slots_per_word }
       }
 
-      places.push(Place { address: word_address, slot, counter: size })
-    } else {
-      places.push(Place { address: size })
+      if slot == slots_per_word {
+        (word_address, slot) = (layout.size, 0)
+        layout.grow(1, item.token)
+      }
+
+      place = Place { address: word_address, slot, counter: layout.size }
     }
 
-    if item.statement is :label(label) { labels[label] = size }
-    size = size.checked_add(item.statement.extra_words()) else fail token.error(:too_large)
+    if item.statement is :label { layout.labels.push(layout.size) }
+    layout.places.push(place)
+    layout.grow(item.statement.extra_words(), item.token)
     slot = if item.statement.ends_word() { slots_per_word } else { slot + 1 }
   }
 
-  Layout { places, labels, size }
+  layout
+}
+
+fn Layout.grow(edit self, words: u32, token: Token) {
+  @size = @size.checked_add(words) else fail token.error(:too_large)
 }
 
 // How many whole words it takes, apart from any slot.
@@ -214,11 +207,13 @@ fn encode(items: [Item], layout: Layout) -> List<u32> {
         words[place.counter] = layout.bits_of(value)
       }
       :jump(op, label) => {
-        address = layout.labels[label] & isa.address_mask(place.slot)
+        target = layout.labels[label]
+        if not place.reaches(target) { fail items[i].token.error(:out_of_reach) }
+        address = target & isa.address_mask(place.slot)
         words[place.address] |= isa.in_slot(op, place.slot) | address
       }
       :data(value) => words[place.address] = layout.bits_of(value)
-      :label(_) | :zeros(_) => {}
+      :label | :zeros(_) => {}
     }
   }
 

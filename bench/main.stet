@@ -53,5 +53,5 @@ fn main() {
   time_run("fibonacci", fibonacci, StackShape {})
   time_run("fibonacci, 3 registers", fibonacci, StackShape { registers: 3, margin: 0 })
   time_run("deep sum", deep_sum, StackShape { max_depth: 1 << 30 })
-  time_assembly(100_000)
+  time_assembly(1_000_000)
 }

@@ -56,7 +56,7 @@ test "every jump lands on its label, from any slot and at any distance" (seed: I
 
 test "a number has to fit in 32 bits" {
   expect results_of("4294967295 -2147483648 0xAbc -0 halt") == [0xffff_ffff, 0x8000_0000, 0xabc, 0]
-  token = each("4294967296", "-2147483649", "0x", "-", "12a", "99999999999999999999999")
+  token = each("4294967296", "-2147483649", "0x", "0x0x1", "-", "12a", "99999999999999999999999")
   expect assemble(token) fails AssemblyError { mistake: :bad_number, .. }
 }
 
