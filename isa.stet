@@ -10,7 +10,7 @@
 
 pub const slots_per_word = 6
 
-const opcode_bits = 5
+pub const opcode_bits = 5
 
 pub type Slot = Int where 0 <= it < slots_per_word
 

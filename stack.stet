@@ -41,7 +41,7 @@ pub fn Stack.entries(self) -> List<u32> {
 
 // Returns what's in the way of an operation that replaces the top `taken` entries with `left` ones.
 pub fn Stack.obstacle(self, taken: u8, left: u8) -> Obstacle? {
-  if @held() < taken {
+  if taken > 0 and @held() < taken {
     return if @depth < taken { :underflow } else { :registers_empty }
   }
 
@@ -64,13 +64,20 @@ pub fn Stack.push(edit self, value: u32) {
 
   @ring[@depth % max_registers] = value
   @depth += 1
-  @deepest = max(@deepest, @depth)
+  if @depth > @deepest { @deepest = @depth }
 }
 
 pub fn Stack.top(self) -> u32 {
   require @held() > 0
 
   @ring[(@depth - 1) % max_registers]
+}
+
+// This is a pop and then a push, without their bookkeeping.
+pub fn Stack.replace_top(edit self, value: u32) {
+  require @held() > 0
+
+  @ring[(@depth - 1) % max_registers] = value
 }
 
 pub fn Stack.pop(edit self) -> u32 {
@@ -81,7 +88,7 @@ pub fn Stack.pop(edit self) -> u32 {
 }
 
 // Spills the oldest entry in the registers, or brings back the newest one in memory.
-pub fn Stack.make(edit self, move: Move) {
+pub inline fn Stack.make(edit self, move: Move) {
   match move {
     :spill => @spilled.push(@ring[@spilled.size % max_registers])
     :fill => {

@@ -62,12 +62,13 @@ OutOfCycles is Shown {
 
 // Each cycle is counted as one of a fetch, another operation or a stall.
 pub data Counts {
-  cycles: Size = 0,
-  fetches: Size = 0,
-  operations: Size = 0,
-  stalls: Size = 0,
-  background_transfers: Size = 0,  // These take no cycles of their own.
+  fetches: Int = 0,
+  operations: Int = 0,
+  stalls: Int = 0,
+  background_transfers: Int = 0,  // These take no cycles of their own.
 }
+
+pub fn Counts.cycles(self) -> Int { @fetches + @operations + @stalls }
 
 pub data Report {
   results: List<u32>,  // The data stack, from the bottom up.
@@ -83,7 +84,8 @@ pub type Machine {
   pub readonly counts: Counts = Counts {},
   word: u32 = 0,
   word_address: u32 = 0,
-  slot: Int = slots_per_word,  // The next slot to run, or one past the last if there's none.
+  slot: Int = 0,   // The next slot to run.
+  queue: u32 = 0,  // The opcodes from that slot on, at the top. Zeros follow them, and so a fetch.
   data_stack: Stack,
   return_stack: Stack,
 }
@@ -122,31 +124,69 @@ pub fn Machine.report(self) -> Report {
 }
 
 // Returns the operation that the next cycle will try to run.
-pub fn Machine.next_op(self) -> Op {
-  if @slot < slots_per_word { isa.op_at(@word, @slot) } else { :fetch }
-}
+pub fn Machine.next_op(self) -> Op { isa.op_at(@queue, 0) }
 
 // Runs this many more cycles, or fewer if the machine halts or faults.
 pub fn Machine.run_for(edit self, cycles: Size) fails Fault {
+  if @is_halted { return }
   for _ in 0..cycles {
-    if @step() is none { break }
+    if @dispatch() is :ran(:halt, _) { break }
   }
 }
 
 // Runs one cycle, or returns none if the machine has halted. A fault changes nothing.
 pub fn Machine.step(edit self) -> Cycle? fails Fault {
-  if @is_halted { return none }
-  op = @next_op()
+  if @is_halted { none } else { @cycle(@next_op()) }
+}
+
+// This is `@cycle(@next_op())`, but twice as fast. Each arm gets its own copy of `cycle`, with only
+// the tests that its operation needs.
+inline fn Machine.dispatch(edit self) -> Cycle {
+  match @next_op() {
+    :fetch => @cycle(:fetch)
+    :nop => @cycle(:nop)
+    :halt => @cycle(:halt)
+    :exit => @cycle(:exit)
+    :jump => @cycle(:jump)
+    :call => @cycle(:call)
+    :jump_if_zero => @cycle(:jump_if_zero)
+    :count_down => @cycle(:count_down)
+    :literal => @cycle(:literal)
+    :load => @cycle(:load)
+    :store => @cycle(:store)
+    :dup => @cycle(:dup)
+    :drop => @cycle(:drop)
+    :swap => @cycle(:swap)
+    :over => @cycle(:over)
+    :rotate => @cycle(:rotate)
+    :to_return => @cycle(:to_return)
+    :from_return => @cycle(:from_return)
+    :copy_return => @cycle(:copy_return)
+    :increment => @cycle(:increment)
+    :decrement => @cycle(:decrement)
+    :invert => @cycle(:invert)
+    :add => @cycle(:add)
+    :subtract => @cycle(:subtract)
+    :multiply => @cycle(:multiply)
+    :bit_and => @cycle(:bit_and)
+    :bit_or => @cycle(:bit_or)
+    :bit_xor => @cycle(:bit_xor)
+    :shift_left => @cycle(:shift_left)
+    :shift_right => @cycle(:shift_right)
+    :equal => @cycle(:equal)
+    :less => @cycle(:less)
+  }
+}
+
+inline fn Machine.cycle(edit self, op: Op) -> Cycle {
   if @forced_transfer(op) is some(transfer) {
     @make(transfer)
     @counts.stalls += 1
-    @counts.cycles += 1
     return :stalled(op, transfer)
   }
 
   @execute(op)
   if op == :fetch { @counts.fetches += 1 } else { @counts.operations += 1 }
-  @counts.cycles += 1
   background = if op.kind == :memory { none } else { @background_transfer() }
   if background is some(transfer) {
     @make(transfer)
@@ -157,13 +197,13 @@ pub fn Machine.step(edit self) -> Cycle? fails Fault {
 }
 
 // Returns what the background hardware would do with an idle bus. The data stack goes first.
-fn Machine.background_transfer(self) -> Transfer? {
+inline fn Machine.background_transfer(self) -> Transfer? {
   if @data_stack.wanted_move() is some(move) { return Transfer { stack: :data_stack, move } }
   Transfer { stack: :return_stack, move: try @return_stack.wanted_move() }
 }
 
 // Returns the transfer that op has to wait for, if there is one. The data stack goes first.
-fn Machine.forced_transfer(self, op: Op) -> Transfer? {
+inline fn Machine.forced_transfer(self, op: Op) -> Transfer? {
   if @data_stack.obstacle(op.data_in, op.data_out) is some(obstacle) {
     return @cure(obstacle, :data_stack)
   }
@@ -171,7 +211,7 @@ fn Machine.forced_transfer(self, op: Op) -> Transfer? {
   @cure(try @return_stack.obstacle(op.return_in, op.return_out), :return_stack)
 }
 
-fn Machine.cure(self, obstacle: stack.Obstacle, name: StackName) -> Transfer {
+inline fn Machine.cure(self, obstacle: stack.Obstacle, name: StackName) -> Transfer {
   match obstacle {
     :registers_full => Transfer { stack: name, move: :spill }
     :registers_empty => Transfer { stack: name, move: :fill }
@@ -180,7 +220,7 @@ fn Machine.cure(self, obstacle: stack.Obstacle, name: StackName) -> Transfer {
   }
 }
 
-fn Machine.make(edit self, transfer: Transfer) {
+inline fn Machine.make(edit self, transfer: Transfer) {
   match transfer.stack {
     :data_stack => @data_stack.make(transfer.move)
     :return_stack => @return_stack.make(transfer.move)
@@ -188,7 +228,7 @@ fn Machine.make(edit self, transfer: Transfer) {
 }
 
 // Runs an operation whose operands are in the registers, and whose results will fit there.
-fn Machine.execute(edit self, op: Op) {
+inline fn Machine.execute(edit self, op: Op) {
   match op {
     :fetch => return @fetch()
     :jump => return @finish_jump(true)
@@ -204,7 +244,7 @@ fn Machine.execute(edit self, op: Op) {
     }
     :exit => {
       @counter = @return_stack.pop()
-      @slot = slots_per_word
+      @queue = 0
       return
     }
     :nop => {}
@@ -216,7 +256,7 @@ fn Machine.execute(edit self, op: Op) {
     }
     :load => {
       @check_address(@data_stack.top())
-      @data_stack.push(@memory[@data_stack.pop()])
+      @data_stack.replace_top(@memory[@data_stack.top()])
     }
     :store => {
       @check_address(@data_stack.top())
@@ -226,8 +266,8 @@ fn Machine.execute(edit self, op: Op) {
     :dup => @data_stack.push(@data_stack.top())
     :drop => _ = @data_stack.pop()
     :swap => {
-      (b, a) = (@data_stack.pop(), @data_stack.pop())
-      @data_stack.push(b)
+      (b, a) = (@data_stack.pop(), @data_stack.top())
+      @data_stack.replace_top(b)
       @data_stack.push(a)
     }
     :over => {
@@ -236,17 +276,17 @@ fn Machine.execute(edit self, op: Op) {
       @data_stack.push(a)
     }
     :rotate => {
-      (c, b, a) = (@data_stack.pop(), @data_stack.pop(), @data_stack.pop())
-      @data_stack.push(b)
+      (c, b, a) = (@data_stack.pop(), @data_stack.pop(), @data_stack.top())
+      @data_stack.replace_top(b)
       @data_stack.push(c)
       @data_stack.push(a)
     }
     :to_return => @return_stack.push(@data_stack.pop())
     :from_return => @data_stack.push(@return_stack.pop())
     :copy_return => @data_stack.push(@return_stack.top())
-    :increment => @data_stack.push(@data_stack.pop() +% 1)
-    :decrement => @data_stack.push(@data_stack.pop() -% 1)
-    :invert => @data_stack.push(~@data_stack.pop())
+    :increment => @data_stack.replace_top(@data_stack.top() +% 1)
+    :decrement => @data_stack.replace_top(@data_stack.top() -% 1)
+    :invert => @data_stack.replace_top(~@data_stack.top())
     :add => @combine((a, b) => a +% b)
     :subtract => @combine((a, b) => a -% b)
     :multiply => @combine((a, b) => a *% b)
@@ -260,26 +300,28 @@ fn Machine.execute(edit self, op: Op) {
   }
 
   @slot += 1
+  @queue <<%= isa.opcode_bits
 }
 
-fn Machine.fetch(edit self) {
+inline fn Machine.fetch(edit self) {
   @check_address(@counter)
   @word = @memory[@counter]
   @word_address = @counter
   @counter += 1
   @slot = 0
+  @queue = @word & ~isa.address_mask(slots_per_word - 1)
 }
 
 // The rest of the word is an address, so it's skipped even if the jump isn't taken.
-fn Machine.finish_jump(edit self, is_taken: Bool) {
+inline fn Machine.finish_jump(edit self, is_taken: Bool) {
   if is_taken { @counter = isa.jump_target(@word, @slot, @counter) }
-  @slot = slots_per_word
+  @queue = 0
 }
 
 // Replaces the top two entries with a function of them. Its second argument was on top.
-fn Machine.combine(edit self, result_of: pure fn(u32, u32) -> u32) {
-  (b, a) = (@data_stack.pop(), @data_stack.pop())
-  @data_stack.push(result_of(a, b))
+inline fn Machine.combine(edit self, result_of: pure fn(u32, u32) -> u32) {
+  (b, a) = (@data_stack.pop(), @data_stack.top())
+  @data_stack.replace_top(result_of(a, b))
 }
 
 fn Machine.check_address(self, address: u32) {

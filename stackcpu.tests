@@ -51,8 +51,8 @@ test "a store can be loaded, and doesn't change the word that's running" {
 test "six operations share one fetch, and empty slots and spare bits cost nothing" {
   var machine = Machine([word([:nop; 6], 0b11), word([:nop]), word([:halt])])
   _ = cycles_of(edit machine)
-  expect machine.counts == Counts { cycles: 11, fetches: 3, operations: 8 }
-  expect machine.step() is none and machine.counts.cycles == 11
+  expect machine.counts == Counts { fetches: 3, operations: 8 }
+  expect machine.step() is none and machine.counts.cycles() == 11
 }
 
 test "a call comes back to the word after its literals" {
@@ -112,7 +112,7 @@ test "idle cycles spill and fill ahead of need" {
     :ran(:halt, none),
   ]
 
-  expect machine.counts == Counts { cycles: 10, fetches: 2, operations: 8, background_transfers: 4 }
+  expect machine.counts == Counts { fetches: 2, operations: 8, background_transfers: 4 }
 }
 
 test "a waiting spill gives way to fetches and memory operations, until a push has no room" {
@@ -164,7 +164,7 @@ test "a fault says what went wrong" {
 
 test "a program has to halt within its cycles" {
   words = [word([:nop, :halt])]
-  expect run(words, 3).counts.cycles == 3
+  expect run(words, 3).counts.cycles() == 3
   expect run(words, 2) fails OutOfCycles { max_cycles: 2 }
   expect run(words, 0) fails OutOfCycles { max_cycles: 0 }
 }

@@ -31,7 +31,7 @@ fn time_run(name: Str, source: Str, shape: StackShape) {
   start = Clock.monotonic()
   report = stackcpu.run(words, 1 << 40, Config { data_stack: shape, return_stack: shape })
   elapsed = Clock.monotonic() - start
-  cycles = report.counts.cycles
+  cycles = report.counts.cycles()
   rate = F64(cycles) / elapsed.float_seconds() / 1e6
   Console.print("{name}: {report.results} in {cycles} cycles, {rate.to_fixed(0)} million a second")
 }

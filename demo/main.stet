@@ -38,7 +38,7 @@ fn trace_sum() {
   Console.print("{sum_of_five}, with 4 registers\n\ncycle  processor         bus")
   var machine = Machine(stackcpu.assemble(sum_of_five), design(4, 2))
   while machine.step() is some(cycle) {
-    Console.print("{"{machine.counts.cycles}".pad_start(5)}  {cycle_text(cycle)}")
+    Console.print("{"{machine.counts.cycles()}".pad_start(5)}  {cycle_text(cycle)}")
   }
 
   Console.print("\nresults: {machine.report().results}")
@@ -55,7 +55,7 @@ fn compare_designs() {
       "{registers}",
       "{margin}",
       "{report.results[0]}",
-      "{counts.cycles}",
+      "{counts.cycles()}",
       "{counts.stalls}",
       "{counts.background_transfers}",
       "{report.deepest_data}+{report.deepest_return}",

@@ -104,7 +104,6 @@ pub fn Model.step(edit self) -> Cycle fails Problem {
 
   forced = @values.stall(effect[0], effect[1]) else @returns.stall(effect[2], effect[3])
   if forced is some(transfer) {
-    @counts.cycles += 1
     @counts.stalls += 1
     return :stalled(op, transfer)
   }
@@ -116,7 +115,6 @@ pub fn Model.step(edit self) -> Cycle fails Problem {
 
   @bits.remove_range(0, min(5, @bits.size))
   @execute(op)
-  @counts.cycles += 1
   if op == :fetch { @counts.fetches += 1 } else { @counts.operations += 1 }
   if op is :fetch | :literal | :load | :store { return :ran(op, none) }
 
