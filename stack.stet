@@ -28,6 +28,8 @@ pub type Stack {
   pub readonly depth: Size = 0,
   pub readonly deepest: Size = 0,
 }
+  claim 0 <= @depth - @spilled.size <= @shape.registers
+  claim @depth <= @deepest <= @shape.max_depth
 
 pub fn Stack.new(shape: StackShape) -> Stack { Stack { shape } }
 
@@ -36,6 +38,8 @@ pub fn Stack.held(self) -> Int { @depth - @spilled.size }
 
 // Returns every entry, from the bottom up.
 pub fn Stack.entries(self) -> List<u32> {
+  claim result.size == @depth and every i in 0..@depth { result[i] == @entry(i) }
+
   List.filled_by(@depth, i => @spilled.get(i) else @ring[i % max_registers])
 }
 
@@ -60,7 +64,10 @@ pub fn Stack.wanted_move(self) -> Move? {
 }
 
 pub fn Stack.push(edit self, value: u32) {
-  require @held() < @shape.registers
+  proved require @held() < @shape.registers and @depth < @shape.max_depth
+  claim @depth == old @depth + 1 and @entry(old @depth) == value
+  claim @agrees_with(old self, old @depth)
+  claim @deepest == max(old @deepest, @depth)
 
   @ring[@depth % max_registers] = value
   @depth += 1
@@ -68,20 +75,25 @@ pub fn Stack.push(edit self, value: u32) {
 }
 
 pub fn Stack.top(self) -> u32 {
-  require @held() > 0
+  proved require @held() > 0
+  claim result == @entry(@depth - 1)
 
   @ring[(@depth - 1) % max_registers]
 }
 
 // This is a pop and then a push, without their bookkeeping.
 pub fn Stack.replace_top(edit self, value: u32) {
-  require @held() > 0
+  proved require @held() > 0
+  claim @depth == old @depth and @entry(@depth - 1) == value
+  claim @agrees_with(old self, @depth - 1)
 
   @ring[(@depth - 1) % max_registers] = value
 }
 
 pub fn Stack.pop(edit self) -> u32 {
-  require @held() > 0
+  proved require @held() > 0
+  claim @depth == old @depth - 1 and result == (old self).entry(@depth)
+  claim @agrees_with(old self, @depth)
 
   @depth -= 1
   @ring[@depth % max_registers]
@@ -89,6 +101,12 @@ pub fn Stack.pop(edit self) -> u32 {
 
 // Spills the oldest entry in the registers, or brings back the newest one in memory.
 pub inline fn Stack.make(edit self, move: Move) {
+  proved require if move == :spill { @held() > 0 } else { @held() < min(@depth, @shape.registers) }
+
+  // A move changes where an entry is kept, and nothing that a program could see.
+  claim @depth == old @depth and @agrees_with(old self, @depth)
+  claim @held() == (old self).held() + if move == :spill { -1 } else { 1 }
+
   match move {
     :spill => @spilled.push(@ring[@spilled.size % max_registers])
     :fill => {
@@ -96,4 +114,14 @@ pub inline fn Stack.make(edit self, move: Move) {
       @ring[@spilled.size % max_registers] = value
     }
   }
+}
+
+// The entry at a position, counting from the bottom, wherever it's kept.
+pub spec fn Stack.entry(self, i: Int) -> u32 {
+  @spilled.get(i) else @ring[i.floor_mod(max_registers)]
+}
+
+// Whether two stacks have the same bottom `count` entries.
+pub spec fn Stack.agrees_with(self, other: Stack, count: Int) -> Bool {
+  every i in 0..count { @entry(i) == other.entry(i) }
 }
