@@ -101,7 +101,7 @@ pub fn Stack.pop(edit self) -> u32 {
 
 // Spills the oldest entry in the registers, or brings back the newest one in memory.
 pub inline fn Stack.make(edit self, move: Move) {
-  proved require if move == :spill { @held() > 0 } else { @held() < min(@depth, @shape.registers) }
+  proved require @can_make(move)
 
   // A move changes where an entry is kept, and nothing that a program could see.
   claim @depth == old @depth and @agrees_with(old self, @depth)
@@ -124,4 +124,30 @@ pub spec fn Stack.entry(self, i: Int) -> u32 {
 // Whether two stacks have the same bottom `count` entries.
 pub spec fn Stack.agrees_with(self, other: Stack, count: Int) -> Bool {
   every i in 0..count { @entry(i) == other.entry(i) }
+}
+
+// Whether two stacks are the same apart from their registers, and so to a program.
+pub spec fn Stack.looks_like(self, other: Stack) -> Bool {
+  @depth == other.depth
+    and @agrees_with(other, @depth)
+    and @deepest == other.deepest
+    and @shape.max_depth == other.shape.max_depth
+}
+
+// Whether there's an entry to move, and somewhere to put it.
+pub spec fn Stack.can_make(self, move: Move) -> Bool {
+  if move == :spill { @held() > 0 } else { @held() < min(@depth, @shape.registers) }
+}
+
+// Whether it has `taken` entries, and may have `left` in their place.
+pub spec fn Stack.allows(self, taken: Int, left: Int) -> Bool {
+  taken <= @depth and @depth - taken + left <= @shape.max_depth
+}
+
+pub spec fn Stack.in_memory(self) -> Int { @spilled.size }
+
+// How many operands are missing from the registers, plus how many results wouldn't fit there.
+pub spec fn Stack.moves_needed(self, taken: Int, left: Int) -> Int {
+  held = @depth - @in_memory()
+  max(taken - held, 0) + max(held - taken + left - @shape.registers, 0)
 }

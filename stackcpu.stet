@@ -89,6 +89,11 @@ pub type Machine {
   data_stack: Stack,
   return_stack: Stack,
 }
+  claim @memory.size <= u32.max_value()
+
+  // The next operation is the one in the next slot, unless the word is finished.
+  claim 0 <= @slot <= slots_per_word
+  claim @queue == 0 or @queue == (@word & 0xffff_fffc) <<% (5 * @slot)
 
 // Packs a program's text into words. README.md describes the notation.
 pub fn assemble(source: Str) -> List<u32> fails AssemblyError { assembler.assemble(source) }
@@ -128,6 +133,9 @@ pub fn Machine.next_op(self) -> Op { isa.op_at(@queue, 0) }
 
 // Runs this many more cycles, or fewer if the machine halts or faults.
 pub fn Machine.run_for(edit self, cycles: Size) fails Fault {
+  claim never panics except [count]
+  claim terminates
+
   if @is_halted { return }
   for _ in 0..cycles {
     if @dispatch() is :ran(:halt, _) { break }
@@ -136,12 +144,57 @@ pub fn Machine.run_for(edit self, cycles: Size) fails Fault {
 
 // Runs one cycle, or returns none if the machine has halted. A fault changes nothing.
 pub fn Machine.step(edit self) -> Cycle? fails Fault {
-  if @is_halted { none } else { @cycle(@next_op()) }
+  spec before = old self
+
+  claim never panics except [count]
+  claim if fails or before.is_halted { identical(self, before) }
+  claim if fails { before.has_problem() }
+  claim if succeeds { (result is none) == before.is_halted }
+
+  // The bus carries one word at most, and an operation that needs it shares it with nothing.
+  claim @entries_moved_since(before) <= 1
+  claim if succeeds and result is some(:ran(:fetch | :literal | :load | :store, _)) {
+    @entries_moved_since(before) == 0
+  }
+
+  // It stalls exactly when the registers aren't ready, and each stall brings them one entry closer.
+  claim if succeeds and result is some(cycle) {
+    match cycle {
+      :ran(op, _) => op == before.next_op() and before.transfers_needed() == 0
+      :stalled(op, _) => op == before.next_op()
+        and @looks_like(before)
+        and @transfers_needed() == before.transfers_needed() - 1
+    }
+  }
+
+  // A jump gets its address from below the slot that it's in.
+  claim if succeeds and result is some(:ran(:jump | :call, _)) {
+    isa.op_at(before.word, before.slot) == before.next_op()
+      and @counter == isa.jump_target(before.word, before.slot, before.counter)
+  }
+
+  claim if succeeds and result is some(:ran(:jump_if_zero | :count_down, _)) {
+    @counter == before.counter
+      or @counter == isa.jump_target(before.word, before.slot, before.counter)
+  }
+
+  // What's reported is what happened.
+  claim @counts.fetches + @counts.operations
+    == before.counts.fetches
+      + before.counts.operations
+      + Int(succeeds and result is some(:ran(_, _)))
+  claim @counts.stalls == before.counts.stalls + Int(succeeds and result is some(:stalled(_, _)))
+  claim @data_stack.deepest == max(before.data_stack.deepest, @data_stack.depth)
+  claim @return_stack.deepest == max(before.return_stack.deepest, @return_stack.depth)
+
+  if @is_halted { none } else { @plain_dispatch() }
 }
 
-// This is `@cycle(@next_op())`, but twice as fast. Each arm gets its own copy of `cycle`, with only
+// This is twice as fast as `plain_dispatch`. Each arm gets its own copy of `cycle`, with only
 // the tests that its operation needs.
 inline fn Machine.dispatch(edit self) -> Cycle {
+  claim same as Machine.plain_dispatch
+
   match @next_op() {
     :fetch => @cycle(:fetch)
     :nop => @cycle(:nop)
@@ -178,23 +231,30 @@ inline fn Machine.dispatch(edit self) -> Cycle {
   }
 }
 
+fn Machine.plain_dispatch(edit self) -> Cycle { @cycle(@next_op()) }
+
 inline fn Machine.cycle(edit self, op: Op) -> Cycle {
+  proved require op == @next_op()
+
   if @forced_transfer(op) is some(transfer) {
     @make(transfer)
-    @counts.stalls += 1
+    count(edit @counts.stalls)
     return :stalled(op, transfer)
   }
 
   @execute(op)
-  if op == :fetch { @counts.fetches += 1 } else { @counts.operations += 1 }
+  if op == :fetch { count(edit @counts.fetches) } else { count(edit @counts.operations) }
   background = if op.kind == :memory { none } else { @background_transfer() }
   if background is some(transfer) {
     @make(transfer)
-    @counts.background_transfers += 1
+    count(edit @counts.background_transfers)
   }
 
   :ran(op, background)
 }
+
+// It would take a thousand years of running for this to overflow.
+fn count(edit total: Int) { total += 1 }
 
 // Returns what the background hardware would do with an idle bus. The data stack goes first.
 inline fn Machine.background_transfer(self) -> Transfer? {
@@ -221,6 +281,9 @@ inline fn Machine.cure(self, obstacle: stack.Obstacle, name: StackName) -> Trans
 }
 
 inline fn Machine.make(edit self, transfer: Transfer) {
+  proved require if transfer.stack == :data_stack { @data_stack.can_make(transfer.move) }
+  proved require if transfer.stack == :return_stack { @return_stack.can_make(transfer.move) }
+
   match transfer.stack {
     :data_stack => @data_stack.make(transfer.move)
     :return_stack => @return_stack.make(transfer.move)
@@ -229,6 +292,10 @@ inline fn Machine.make(edit self, transfer: Transfer) {
 
 // Runs an operation whose operands are in the registers, and whose results will fit there.
 inline fn Machine.execute(edit self, op: Op) {
+  proved require op == @next_op()
+  proved require @data_stack.obstacle(op.data_in, op.data_out) is none
+  proved require @return_stack.obstacle(op.return_in, op.return_out) is none
+
   match op {
     :fetch => return @fetch()
     :jump => return @finish_jump(true)
@@ -330,4 +397,42 @@ fn Machine.check_address(self, address: u32) {
 
 fn Machine.fault(self, problem: Problem) -> Fault {
   Fault { problem, op: @next_op(), address: @word_address }
+}
+
+// The claims above are written in terms of these definitions, which are never compiled.
+
+// Whether two machines are the same in all that a program can see.
+spec fn Machine.looks_like(self, other: Machine) -> Bool {
+  @memory == other.memory
+    and @counter == other.counter
+    and @is_halted == other.is_halted
+    and @word == other.word
+    and @word_address == other.word_address
+    and @slot == other.slot
+    and @queue == other.queue
+    and @data_stack.looks_like(other.data_stack)
+    and @return_stack.looks_like(other.return_stack)
+}
+
+spec fn Machine.entries_moved_since(self, before: Machine) -> Int {
+  (@data_stack.in_memory() - before.data_stack.in_memory()).abs()
+    + (@return_stack.in_memory() - before.return_stack.in_memory()).abs()
+}
+
+// Whether the next operation would take a stack past one of its ends, or reach outside memory.
+spec fn Machine.has_problem(self) -> Bool {
+  op = @next_op()
+  not @data_stack.allows(op.data_in, op.data_out)
+    or not @return_stack.allows(op.return_in, op.return_out)
+    or (op is :fetch | :literal and @counter >= @memory.size)
+    or (op is :load | :store and @data_stack.entry(@data_stack.depth - 1) >= @memory.size)
+}
+
+// How many entries have to be moved before the next operation can run.
+spec fn Machine.transfers_needed(self) -> Int {
+  claim 0 <= result <= 3
+
+  op = @next_op()
+  @data_stack.moves_needed(op.data_in, op.data_out)
+    + @return_stack.moves_needed(op.return_in, op.return_out)
 }
