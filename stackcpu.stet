@@ -151,6 +151,16 @@ pub fn Machine.step(edit self) -> Cycle? fails Fault {
   claim if fails { before.has_problem() }
   claim if succeeds { (result is none) == before.is_halted }
 
+  // Whatever is spilled or filled, no entry beneath the operation's operands changes.
+  claim @data_stack.agrees_with(
+    before.data_stack,
+    before.data_stack.depth - before.next_op().data_in,
+  )
+  claim @return_stack.agrees_with(
+    before.return_stack,
+    before.return_stack.depth - before.next_op().return_in,
+  )
+
   // The bus carries one word at most, and an operation that needs it shares it with nothing.
   claim @entries_moved_since(before) <= 1
   claim if succeeds and result is some(:ran(:fetch | :literal | :load | :store, _)) {
