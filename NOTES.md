@@ -14,3 +14,9 @@ SPEC.md is a brief, so these were decided here. Each can be changed if the owner
 4. A short jump replaces only the address bits that fit in its word, and keeps the rest.
 5. The stalls and the deepest stack that I'm told are exactly what happened.
 6. No words can crash my program or give a made-up answer. A bad address, or a stack that underflows or overflows, is reported as a fault.
+
+## Other rules
+- A `store` to the word that's running doesn't change its remaining slots, but does change a literal that hasn't been read yet.
+- An operation may stall before it faults, and those stalls are counted.
+- The assembler starts a new word after `fetch`, `exit` and `halt`, as it does after a jump.
+- The assembler refuses a jump whose label is in another page of 2^27 words, and doesn't replace it with `to_return exit`.

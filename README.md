@@ -1,3 +1,102 @@
 # stackcpu
 
-A two-stack processor that packs six five-bit opcodes into each word, and spills its on-chip stacks to memory while the bus is idle.
+A cycle-accurate, two-stack processor that packs six five-bit opcodes into each 32-bit word. The tops of its data and return stacks are in a few registers, and background hardware moves older entries to and from memory while the bus is idle. You give it words, and get the results, the stalls and the deepest that each stack went.
+
+Add it to a program with `stet add PATH/TO/THIS/FOLDER local/stackcpu`.
+
+```stet
+import local/stackcpu { Config, StackShape }
+
+fn main() {
+  words = stackcpu.assemble("1 2 3 4 5 add add add add halt")
+  config = Config { data_stack: StackShape { registers: 4 } }
+  report = stackcpu.run(words, max_cycles: 1000, config: config)
+
+  // [15] in 13 cycles, with 1 stall and a depth of 5
+  Console.print(
+    "{report.results} in {report.counts.cycles()} cycles, "
+      + "with {report.counts.stalls} stall and a depth of {report.deepest_data}"
+  )
+}
+```
+
+| Call | What it does |
+|-|-|
+| `run(words, max_cycles, config)` | Runs to a `halt`, and returns a `Report`: the data stack as `results`, `counts`, `deepest_data` and `deepest_return`. It fails with a `Fault` or `OutOfCycles`. |
+| `Machine(words, config)` | Makes a machine that you drive yourself. Read its `memory`, `counter`, `is_halted` and `report()` at any time, even after a fault. |
+| `machine.step()` | Runs one cycle, and says what ran or stalled and which entry was moved. It returns none after a `halt`. |
+| `machine.run_for(cycles)` | Runs up to that many cycles, at full speed. |
+| `assemble(source)` | Packs text into words, or fails with an `AssemblyError` that names the line. |
+
+`config` may be left out. It has a `StackShape` for `data_stack` and another for `return_stack`:
+
+| Field | Default | Meaning |
+|-|-|-|
+| `registers` | 8 | How many entries fit on the chip, from 3 to 64. |
+| `margin` | 2 | The background hardware spills when fewer registers than this are free, and fills when fewer are in use. 0 turns it off. It can be at most half of `registers`, so 3 registers need a margin of 0 or 1. |
+| `max_depth` | 1024 | How many entries the stack may have in all. One more is a fault. |
+
+demo/main.stet traces the bus through a short program, and compares six designs on a recursive one. bench/main.stet times the package, which runs about 270 million cycles a second on a 2 GHz Xeon. Build either as in `stet build demo/main.stet -o tmp/demo`.
+
+## The processor
+The words that you provide are all of the program's memory, addressed by word, and it starts at address 0. Spilled entries use the same bus, but have no address that a program can name.
+
+    bits          31-27  26-22  21-17  16-12  11-7  6-2  1-0
+    slot            0      1      2      3     4     5   spare
+    address bits   27     22     17     12     7     2
+
+Slots run in order, and then the next word is fetched. A jump takes the bits below its slot, puts them in place of the same bits of the program counter, and keeps the rest. The counter is by then past the word and its literals. A jump ends its word even if it isn't taken. To go anywhere at all, push the address and run `to_return exit`.
+
+In this table the top of a stack is on the right, and R is the return stack. Arithmetic wraps at 32 bits.
+
+| Opcode | Operation | Effect |
+|-|-|-|
+| 0 | `fetch` | Fetches the next word, so empty slots cost nothing |
+| 1, 2 | `nop`, `halt` | Does nothing; stops the machine |
+| 3 | `exit` | Pops R into the counter, and ends the word |
+| 4, 5 | `jump`, `call` | Jumps. `call` first pushes the counter on R |
+| 6 | `jump_if_zero` | `a --`, and jumps if a is 0 |
+| 7 | `count_down` | If R's top is 0, drops it. Otherwise subtracts 1 and jumps, so a count of n runs a loop n + 1 times |
+| 8 | `literal` | Pushes the word at the counter, and steps past it |
+| 9, 10 | `load`, `store` | `address -- a`; `a address --` |
+| 11, 12, 13 | `dup`, `drop`, `swap` | `a -- a a`; `a --`; `a b -- b a` |
+| 14, 15 | `over`, `rotate` | `a b -- a b a`; `a b c -- b c a` |
+| 16, 17, 18 | `to_return`, `from_return`, `copy_return` | Moves the top to R; moves R's top back; copies R's top |
+| 19, 20, 21 | `increment`, `decrement`, `invert` | `a + 1`; `a - 1`; flips every bit |
+| 22, 23, 24 | `add`, `subtract`, `multiply` | `a b -- a+b`, and so on |
+| 25, 26, 27 | `bit_and`, `bit_or`, `bit_xor` | The same, bit by bit |
+| 28, 29 | `shift_left`, `shift_right` | Shifts a by the low five bits of b, filling with zeros |
+| 30, 31 | `equal`, `less` | `a b -- 1` or `0`. `less` is signed |
+
+Each operation takes one cycle, and the bus carries one word in a cycle. It goes to the first of these that wants it:
+1. **A stall.** If the registers lack an operand, or room for a result, the operation waits a cycle while one entry is filled or spilled.
+2. **The operation,** if it's a `fetch`, `literal`, `load` or `store`.
+3. **The background hardware,** which looks at the stacks as the operation leaves them.
+
+In 1 and 3, the data stack goes before the return stack. An address outside memory, an underflow and an overflow are faults. A cycle that faults changes nothing, and isn't counted.
+
+## Assembly
+Tokens are separated by spaces or lines, and `;` starts a comment.
+
+| Write | For |
+|-|-|
+| `dup` | An operation |
+| `42`, `-1`, `0xff` | A literal |
+| `name:` | A label, which starts a new word |
+| `jump name` | A jump, and likewise `call`, `jump_if_zero` and `count_down`. It gets a new word unless it's sure to reach from the next free slot |
+| `literal name` | A label's address, as a literal |
+| `.word 7`, `.word name` | A word of data |
+| `.zeros 100` | That many words of zeros |
+
+## What's proved
+For any words, and any shape of the stacks:
+- A spill or a fill changes no entry of its stack. A pop returns the top entry wherever it has been kept, and no cycle changes an entry beneath its operation's operands.
+- When a fetch, literal, load or store runs, each stack has as many entries in memory as it had before. No cycle changes those numbers by more than one in all.
+- An operation runs or faults as soon as the registers are ready for it, and stalls for at most three cycles. A stall changes nothing that the program can see.
+- A jump that's taken replaces just the bits of the counter that lie below its slot.
+- Each cycle is counted once, the count of stalls is exact, and each deepest figure is the greatest depth that its stack has had after a cycle.
+- A fault happens only for a bad address, an underflow or an overflow, and changes nothing. `step` and `run_for` don't panic, short of running out of memory or counting 2^63 cycles.
+
+These are only tested: what each operation computes, when a conditional jump is taken, when the background hardware chooses to act, which fault is named, that `run` and `run_for` add up to the same as calls of `step`, and all of the assembler. The tests compare generated programs, cycle by cycle, with a plain model whose stacks never spill (tests/model.tests). That's also what shows that a whole program's results don't depend on its registers.
+
+A `StackShape` outside its limits, or a memory of 2^32 words or more, is checked at run time and panics.
