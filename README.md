@@ -26,7 +26,7 @@ fn main() {
 | `Machine(words, config)` | Makes a machine that you drive yourself. Read its `memory`, `counter`, `is_halted` and `report()` at any time, even after a fault. |
 | `machine.step()` | Runs one cycle, and says what ran or stalled and which entry was moved. It returns none after a `halt`. |
 | `machine.run_for(cycles)` | Runs up to that many cycles, at full speed. |
-| `assemble(source)` | Packs text into words, or fails with an `AssemblyError` that names the line. |
+| `assemble(source, max_words)` | Packs text into words, or fails with an `AssemblyError` that names the line. `max_words` may be left out, but set it for text that you don't trust, since one `.zeros` can ask for gigabytes. |
 
 `config` may be left out. It has a `StackShape` for `data_stack` and another for `return_stack`:
 

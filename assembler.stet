@@ -24,7 +24,7 @@ AssemblyError is Shown {
       :repeated_label => "is defined twice"
       :unknown_label => "isn't defined"
       :out_of_reach => "is too far away, even for a jump that has a word to itself"
-      :too_large => "would go past the last 32-bit address"
+      :too_large => "would make the program longer than max_words"
     }
 
     "line {@line}: {@token} {what}"
@@ -45,7 +45,7 @@ type Statement = label | plain(Op) | literal(Value) | jump(Op, Size) | data(Valu
 // `token` is the last token of the statement.
 type Item { statement: Statement, token: Token }
 
-pub fn assemble(source: Str) -> List<u32> fails AssemblyError {
+pub fn assemble(source: Str, max_words: u32) -> List<u32> fails AssemblyError {
   tokens = tokens_of(source)
   labels = labels_in(tokens)
   items = parse(tokens, labels)
@@ -53,8 +53,8 @@ pub fn assemble(source: Str) -> List<u32> fails AssemblyError {
   // How far a jump reaches depends on its slot, and where its label is depends on the other jumps.
   // Giving every jump a new word shows how far ahead each label could be. A jump then shares a word
   // only if it would reach that far, so no choice ever has to be undone.
-  loose = lay_out(items, (_, _, _) => false)
-  layout = lay_out(items, (so_far, label, place) => {
+  loose = lay_out(items, u32.max_value(), (_, _, _) => false)
+  layout = lay_out(items, max_words, (so_far, label, place) => {
     distance = Int(loose.labels[label]) - loose.places[so_far.places.size].counter
     place.reaches(so_far.labels.get(label) else (place.counter + distance))
   })
@@ -152,7 +152,7 @@ fn Place.reaches(self, target: Int) -> Bool {
 type Layout { places: List<Place> = [], labels: List<u32> = [], size: u32 = 0 }
 
 // `may_share` decides whether a jump to a label can have a place in a word that's partly full.
-fn lay_out(items: [Item], may_share: fn(Layout, Size, Place) -> Bool) -> Layout {
+fn lay_out(items: [Item], max_words: u32, may_share: fn(Layout, Size, Place) -> Bool) -> Layout {
   var layout = Layout {}, word_address: u32 = 0, slot = slots_per_word
   for item in items {
     var place = Place { address: layout.size }
@@ -164,7 +164,7 @@ fn lay_out(items: [Item], may_share: fn(Layout, Size, Place) -> Bool) -> Layout 
 
       if slot == slots_per_word {
         (word_address, slot) = (layout.size, 0)
-        layout.grow(1, item.token)
+        layout.grow(1, max_words, item.token)
       }
 
       place = Place { address: word_address, slot, counter: layout.size }
@@ -172,15 +172,16 @@ fn lay_out(items: [Item], may_share: fn(Layout, Size, Place) -> Bool) -> Layout 
 
     if item.statement is :label { layout.labels.push(layout.size) }
     layout.places.push(place)
-    layout.grow(item.statement.extra_words(), item.token)
+    layout.grow(item.statement.extra_words(), max_words, item.token)
     slot = if item.statement.ends_word() { slots_per_word } else { slot + 1 }
   }
 
   layout
 }
 
-fn Layout.grow(edit self, words: u32, token: Token) {
-  @size = @size.checked_add(words) else fail token.error(:too_large)
+fn Layout.grow(edit self, words: u32, max_words: u32, token: Token) {
+  if Int(@size) + words > max_words { fail token.error(:too_large) }
+  @size += words
 }
 
 // How many whole words it takes, apart from any slot.

@@ -95,8 +95,11 @@ pub type Machine {
   claim 0 <= @slot <= slots_per_word
   claim @queue == 0 or @queue == (@word & 0xffff_fffc) <<% (5 * @slot)
 
-// Packs a program's text into words. README.md describes the notation.
-pub fn assemble(source: Str) -> List<u32> fails AssemblyError { assembler.assemble(source) }
+// Packs a program's text into words. README.md describes the notation. One `.zeros` can ask for
+// gigabytes, so lower max_words if you don't trust the source.
+pub fn assemble(source: Str, max_words: u32 = 0xffff_ffff) -> List<u32> fails AssemblyError {
+  assembler.assemble(source, max_words)
+}
 
 // Runs a program until it halts. To trace it, resume it or read its memory, use a Machine.
 pub fn run(take words: List<u32>, max_cycles: Size, config: Config = Config {}) -> Report

@@ -1,5 +1,8 @@
 import random
-import stackcpu { AssemblyError, assemble, run }
+import stackcpu { AssemblyError, run }
+
+// This is just large enough to have a label that no jump can reach.
+fn assemble(source: Str) -> List<u32> { stackcpu.assemble(source, max_words: (1 << 27) + 1) }
 
 fn results_of(source: Str) -> List<u32> { run(assemble(source), 100_000).results }
 
@@ -70,7 +73,7 @@ test "a mistake is reported with its line and its token" {
     (":", 1, ":", :bad_label),
     (".zeros -1", 1, "-1", :bad_number),
     ("jump far .zeros 0x8000000 far:", 1, "far", :out_of_reach),
-    (".zeros 0xffffffff\nnop", 2, "nop", :too_large),
+    (".zeros 0x8000001\nnop", 2, "nop", :too_large),
   )
 
   error = assemble(source).size catch error {
@@ -79,6 +82,20 @@ test "a mistake is reported with its line and its token" {
   }
 
   panic("{source} was assembled into {error} words")
+}
+
+test "a program can have max_words, and never more than addresses can count" {
+  expect stackcpu.assemble("1 jump end end:", max_words: 2).size == 2
+  expect stackcpu.assemble("1 jump end end:", max_words: 1) fails AssemblyError {
+    mistake: :too_large,
+    ..,
+  }
+
+  expect stackcpu.assemble(".zeros 0xffffffff\nnop") fails AssemblyError {
+    line: 2,
+    mistake: :too_large,
+    ..,
+  }
 }
 
 test "a mistake says what's wrong" {
