@@ -1,19 +1,16 @@
 # Notes
 
 ## Open questions
-SPEC.md is a brief, so these were decided here. Each can be changed if the owner meant otherwise.
-
-- **What is a "full or empty stack"?** It's read as being about the registers: an operation stalls when they have no room for its result, or hold fewer entries than it needs. So `add` stalls with one entry in the registers and the other in memory. A stack that really runs out of entries, or passes the depth that the caller allows, faults.
-- **Whose bits does a short jump keep?** Those of the program counter, which by then points past the jump's word and any literals that the word has used. Keeping the bits of the word's own address would differ at the end of a page.
-- **Can a program address spilled entries?** No. They share the bus with the program, but have no address that it can name. Otherwise a `store` could change what's popped, depending on when a spill happened.
+None.
 
 ## Rules that must always hold
 1. Spilling never changes what my program pops, however few registers there are and whenever the background hardware runs.
-2. Background work never delays my fetches, literals, loads or stores, and the bus carries at most one word in a cycle.
-3. My program stalls only when a stack's registers are too full or too empty for its next operation, and a stall always ends.
-4. A short jump replaces only the address bits that fit in its word, and keeps the rest.
+2. The bus carries at most one word in a cycle, and background work only gets it in a cycle whose operation doesn't use it. So a fetch, literal, load or store whose registers are ready runs at once. What the background hardware moved earlier can still leave the registers unready, and then rule 3 applies.
+3. My program stalls only when a stack's registers have no room for its next operation's result, or hold fewer entries than it needs, and a stall always ends. That's what SPEC.md means by a "full or empty stack", so `add` stalls with one entry in the registers and the other in memory.
+4. A short jump replaces only the address bits that fit in its word. It keeps the other bits of the program counter, which by then points past the jump's word and any literals that the word has used.
 5. The stalls and the deepest stack that I'm told are exactly what happened.
-6. No words can crash my program or give a made-up answer. A bad address, or a stack that underflows or overflows, is reported as a fault.
+6. No words can crash my program or give a made-up answer. A bad address, or a stack that runs out of entries or passes the depth that I allow, is reported as a fault.
+7. Spilled entries share the bus with my program, but have no address that it can name. Its memory changes only by a `store`, and only at that address.
 
 ## Other rules
 - A `store` to the word that's running doesn't change its remaining slots, but does change a literal that hasn't been read yet.

@@ -36,6 +36,8 @@ fn main() {
 | `margin` | 2 | The background hardware spills when fewer registers than this are free, and fills when fewer are in use. 0 turns it off. It can be at most half of `registers`, so 3 registers need a margin of 0 or 1. |
 | `max_depth` | 1024 | How many entries the stack may have in all. One more is a fault. |
 
+**A margin can add stalls as well as save them.** The background hardware doesn't look ahead, so it may spill an entry that's about to be needed, or fill a register that's about to be pushed into. With 4 data registers, `7 0 8 0 nop nop store store halt` has no stalls at margin 0. At margin 2 the `nop`s spill two entries, and the second `store` stalls twice to get them back. So try your own programs at each margin, including 0.
+
 demo/main.stet traces the bus through a short program, and compares six designs on a recursive one. bench/main.stet times the package, which runs about 270 million cycles a second on a 2 GHz Xeon. Build either as in `stet build demo/main.stet -o tmp/demo`.
 
 ## The processor

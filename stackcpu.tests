@@ -129,6 +129,35 @@ test "a waiting spill gives way to fetches and memory operations, until a push h
   ]
 }
 
+// Runs a program with 4 data registers, and returns the cycles in which an entry was moved.
+fn transfers_in(source: Str, margin: Size) -> List<Cycle> {
+  config = Config { data_stack: StackShape { registers: 4, margin } }
+  var machine = Machine(assemble(source, max_words: 100), config)
+  cycles_of(edit machine).filter(cycle => cycle is not :ran(_, none))
+}
+
+test "a margin can spill entries that a store then has to wait for" {
+  source = "7 0 8 0 nop nop store store halt"
+  expect transfers_in(source, margin: 0) == []
+  expect transfers_in(source, margin: 2) == [
+    :ran(:nop, data_spill),
+    :ran(:nop, data_spill),
+    :stalled(:store, data_fill),
+    :stalled(:store, data_fill),
+  ]
+}
+
+test "a margin can fill a register that a literal then has to wait for" {
+  source = "1 2 3 4 0 store drop 6 7 8 halt"
+  expect transfers_in(source, margin: 0) == [:stalled(:literal, data_spill)]
+  expect transfers_in(source, margin: 2) == [
+    :stalled(:literal, data_spill),
+    :ran(:drop, data_fill),
+    :stalled(:literal, data_spill),
+    :ran(:halt, data_spill),
+  ]
+}
+
 test "when both stacks want the idle bus, the data stack has it first" {
   // Each stack wants a spill as soon as it holds three entries.
   shape = StackShape { registers: 4, margin: 2 }
