@@ -164,6 +164,13 @@ pub fn Machine.step(edit self) -> Cycle? fails Fault {
     before.return_stack.depth - before.next_op().return_in,
   )
 
+  // Only a store changes memory, and only at its address.
+  claim if succeeds and result is some(:ran(:store, _)) {
+    @memory == before.memory.with_item_at(before.operand(0), before.operand(1))
+  } else {
+    @memory == before.memory
+  }
+
   // The bus carries one word at most, and an operation that needs it shares it with nothing.
   claim @entries_moved_since(before) <= 1
   claim if succeeds and result is some(:ran(:fetch | :literal | :load | :store, _)) {
@@ -180,22 +187,28 @@ pub fn Machine.step(edit self) -> Cycle? fails Fault {
     }
   }
 
-  // A jump gets its address from below the slot that it's in.
-  claim if succeeds and result is some(:ran(:jump | :call, _)) {
-    isa.op_at(before.word, before.slot) == before.next_op()
-      and @counter == isa.jump_target(before.word, before.slot, before.counter)
-  }
+  // A jump gets its address from below the slot that it's in, and its condition from a stack.
+  claim if succeeds and result is some(:ran(op, _)) and op.kind == :jump {
+    is_taken = match op {
+      :jump_if_zero => before.operand(0) == 0
+      :count_down => before.return_stack.entry(before.return_stack.depth - 1) != 0
+      else => true
+    }
 
-  claim if succeeds and result is some(:ran(:jump_if_zero | :count_down, _)) {
-    @counter == before.counter
-      or @counter == isa.jump_target(before.word, before.slot, before.counter)
+    target = isa.jump_target(before.word, before.slot, before.counter)
+    isa.op_at(before.word, before.slot) == op
+      and @counter == if is_taken { target } else { before.counter }
   }
 
   // What's reported is what happened.
-  claim @counts.fetches + @counts.operations
-    == before.counts.fetches
-      + before.counts.operations
-      + Int(succeeds and result is some(:ran(_, _)))
+  claim if succeeds and result is some(:ran(_, transfer)) { @has_made(transfer, before) }
+  claim if succeeds and result is some(:stalled(_, transfer)) { @has_made(transfer, before) }
+  claim @counts.background_transfers
+    == before.counts.background_transfers
+      + if succeeds and result is some(:ran(_, _)) { @entries_moved_since(before) } else { 0 }
+  claim @counts.fetches == before.counts.fetches + Int(succeeds and result is some(:ran(:fetch, _)))
+  claim @counts.operations
+    == before.counts.operations + Int(succeeds and result is some(:ran(op, _)) and op != :fetch)
   claim @counts.stalls == before.counts.stalls + Int(succeeds and result is some(:stalled(_, _)))
   claim @data_stack.deepest == max(before.data_stack.deepest, @data_stack.depth)
   claim @return_stack.deepest == max(before.return_stack.deepest, @return_stack.depth)
@@ -432,13 +445,28 @@ spec fn Machine.entries_moved_since(self, before: Machine) -> Int {
     + (@return_stack.in_memory() - before.return_stack.in_memory()).abs()
 }
 
+// Whether this transfer, and no other, has moved an entry to or from memory.
+spec fn Machine.has_made(self, transfer: Transfer?, before: Machine) -> Bool {
+  gained = (
+    @data_stack.in_memory() - before.data_stack.in_memory(),
+    @return_stack.in_memory() - before.return_stack.in_memory(),
+  )
+
+  made = transfer else return gained == (0, 0)
+  change = if made.move == :spill { 1 } else { -1 }
+  gained == if made.stack == :data_stack { (change, 0) } else { (0, change) }
+}
+
+// The entry of the data stack that has n others above it.
+spec fn Machine.operand(self, n: Int) -> u32 { @data_stack.entry(@data_stack.depth - 1 - n) }
+
 // Whether the next operation would take a stack past one of its ends, or reach outside memory.
 spec fn Machine.has_problem(self) -> Bool {
   op = @next_op()
   not @data_stack.allows(op.data_in, op.data_out)
     or not @return_stack.allows(op.return_in, op.return_out)
     or (op is :fetch | :literal and @counter >= @memory.size)
-    or (op is :load | :store and @data_stack.entry(@data_stack.depth - 1) >= @memory.size)
+    or (op is :load | :store and @operand(0) >= @memory.size)
 }
 
 // How many entries have to be moved before the next operation can run.
