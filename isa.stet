@@ -64,7 +64,11 @@ pub fn address_bits(slot: Slot) -> Int { 32 - opcode_bits * (slot + 1) }
 pub fn address_mask(slot: Slot) -> u32 { (u32(1) << address_bits(slot)) - 1 }
 
 // Returns the operation in one slot of a word. Every pattern of five bits is an operation.
-pub fn op_at(word: u32, slot: Slot) -> Op { Op.all[(word >> address_bits(slot)) & 31] }
+pub fn op_at(word: u32, slot: Slot) -> Op {
+  claim Int(result) == Int(word) / (1 << (27 - 5 * slot)) % 32
+
+  Op.all[(word >> address_bits(slot)) & 31]
+}
 
 // Returns a word that has op in one slot, and zeros in the rest.
 pub fn in_slot(op: Op, slot: Slot) -> u32 {

@@ -84,16 +84,16 @@ pub type Machine {
   pub readonly counts: Counts = Counts {},
   word: u32 = 0,
   word_address: u32 = 0,
-  slot: Int = 0,   // The next slot to run.
+  slot: Int = 0,   // The next slot to run, or 6 if the word is finished.
   queue: u32 = 0,  // The opcodes from that slot on, at the top. Zeros follow them, and so a fetch.
   data_stack: Stack,
   return_stack: Stack,
 }
   claim @memory.size <= u32.max_value()
 
-  // The next operation is the one in the next slot, unless the word is finished.
+  // The queue is just the slots that haven't run yet.
   claim 0 <= @slot <= slots_per_word
-  claim @queue == 0 or @queue == (@word & 0xffff_fffc) <<% (5 * @slot)
+  claim @queue == (@word & 0xffff_fffc) <<% (5 * @slot)
 
 // Packs a program's text into words. README.md describes the notation. One `.zeros` can ask for
 // gigabytes, so lower max_words if you don't trust the source.
@@ -132,7 +132,13 @@ pub fn Machine.report(self) -> Report {
 }
 
 // Returns the operation that the next cycle will try to run.
-pub fn Machine.next_op(self) -> Op { isa.op_at(@queue, 0) }
+pub fn Machine.next_op(self) -> Op {
+  claim result == if @slot < slots_per_word { isa.op_at(@word, @slot) } else { :fetch } by {
+    cases @slot
+  }
+
+  isa.op_at(@queue, 0)
+}
 
 // Runs this many more cycles, or fewer if the machine halts or faults.
 pub fn Machine.run_for(edit self, cycles: Size) fails Fault {
@@ -337,8 +343,7 @@ inline fn Machine.execute(edit self, op: Op) {
     }
     :exit => {
       @counter = @return_stack.pop()
-      @queue = 0
-      return
+      return @finish_word()
     }
     :nop => {}
     :halt => @is_halted = true
@@ -408,8 +413,10 @@ inline fn Machine.fetch(edit self) {
 // The rest of the word is an address, so it's skipped even if the jump isn't taken.
 inline fn Machine.finish_jump(edit self, is_taken: Bool) {
   if is_taken { @counter = isa.jump_target(@word, @slot, @counter) }
-  @queue = 0
+  @finish_word()
 }
+
+inline fn Machine.finish_word(edit self) { (@slot, @queue) = (slots_per_word, 0) }
 
 // Replaces the top two entries with a function of them. Its second argument was on top.
 inline fn Machine.combine(edit self, result_of: pure fn(u32, u32) -> u32) {
