@@ -1,4 +1,5 @@
 // A stack whose newest entries are in a ring of registers, and whose older ones are in memory.
+import ./program { PlainStack }
 
 const max_registers = 64
 
@@ -105,6 +106,7 @@ pub inline fn Stack.make(edit self, move: Move) {
 
   // A move changes where an entry is kept, and nothing that a program could see.
   claim @depth == old @depth and @agrees_with(old self, @depth)
+  claim @as_plain() == (old self).as_plain()
   claim @held() == (old self).held() + if move == :spill { -1 } else { 1 }
 
   match move {
@@ -119,6 +121,19 @@ pub inline fn Stack.make(edit self, move: Move) {
 // The entry at a position, counting from the bottom, wherever it's kept.
 pub spec fn Stack.entry(self, i: Int) -> u32 {
   @spilled.get(i) else @ring[i.floor_mod(max_registers)]
+}
+
+// The stack as a program sees it, with no registers.
+pub spec fn Stack.as_plain(self) -> PlainStack {
+  PlainStack { entries: @all_entries(), max_depth: @shape.max_depth, deepest: @deepest }
+}
+
+spec fn Stack.all_entries(self) -> [u32] {
+  opaque
+
+  claim result.size == @depth and every i in 0..@depth { result[i] == @entry(i) }
+
+  range_list(0, @depth).map(i => @entry(i))
 }
 
 // Whether two stacks have the same bottom `count` entries.

@@ -8,6 +8,7 @@ pub module
 
 import ./assembler
 import ./isa { slots_per_word }
+import ./program { Program }
 import ./stack { Stack }
 
 pub type RegisterCount = stack.RegisterCount
@@ -147,6 +148,8 @@ pub fn Machine.run_for(edit self, cycles: Size) fails Fault {
 
   if @is_halted { return }
   for _ in 0..cycles {
+    invariant not @is_halted
+
     if @dispatch() is :ran(:halt, _) { break }
   }
 }
@@ -159,6 +162,14 @@ pub fn Machine.step(edit self) -> Cycle? fails Fault {
   claim if fails or before.is_halted { identical(self, before) }
   claim if fails { before.has_problem() }
   claim if succeeds { (result is none) == before.is_halted }
+
+  // An operation does just what it would with no registers, and faults only where it would there.
+  claim if fails fault { before.as_program().fault() == fault }
+  claim if succeeds and result is some(:ran(_, _)) {
+    not before.as_program().has_stopped() and @as_program() == before.as_program().next()
+  } else {
+    @as_program() == before.as_program()
+  }
 
   // Whatever is spilled or filled, no entry beneath the operation's operands changes.
   claim @data_stack.agrees_with(
@@ -225,6 +236,7 @@ pub fn Machine.step(edit self) -> Cycle? fails Fault {
 // This is twice as fast as `plain_dispatch`. Each arm gets its own copy of `cycle`, with only
 // the tests that its operation needs.
 inline fn Machine.dispatch(edit self) -> Cycle {
+  proved require not @is_halted
   claim same as Machine.plain_dispatch
 
   match @next_op() {
@@ -263,10 +275,21 @@ inline fn Machine.dispatch(edit self) -> Cycle {
   }
 }
 
-fn Machine.plain_dispatch(edit self) -> Cycle { @cycle(@next_op()) }
+fn Machine.plain_dispatch(edit self) -> Cycle {
+  proved require not @is_halted
+
+  @cycle(@next_op())
+}
 
 inline fn Machine.cycle(edit self, op: Op) -> Cycle {
-  proved require op == @next_op()
+  proved require op == @next_op() and not @is_halted
+  spec before = (old self).as_program()
+  claim if fails fault { before.fault() == fault and identical(self, old self) }
+  claim if succeeds and result is :ran(_, _) {
+    not before.has_stopped() and @as_program() == before.next()
+  }
+
+  claim if succeeds and result is :stalled(_, _) { @as_program() == before }
 
   if @forced_transfer(op) is some(transfer) {
     @make(transfer)
@@ -315,6 +338,7 @@ inline fn Machine.cure(self, obstacle: stack.Obstacle, name: StackName) -> Trans
 inline fn Machine.make(edit self, transfer: Transfer) {
   proved require if transfer.stack == :data_stack { @data_stack.can_make(transfer.move) }
   proved require if transfer.stack == :return_stack { @return_stack.can_make(transfer.move) }
+  claim @as_program() == (old self).as_program()
 
   match transfer.stack {
     :data_stack => @data_stack.make(transfer.move)
@@ -327,6 +351,19 @@ inline fn Machine.execute(edit self, op: Op) {
   proved require op == @next_op()
   proved require @data_stack.obstacle(op.data_in, op.data_out) is none
   proved require @return_stack.obstacle(op.return_in, op.return_out) is none
+  proved require not @is_halted
+  spec before = (old self).as_program()
+  claim if fails fault { before.fault() == fault and identical(self, old self) }
+  claim if succeeds { before.fault() is none }
+  claim if succeeds { @memory == before.next().memory }
+  claim if succeeds { @counter == before.next().counter }
+  claim if succeeds { @is_halted == before.next().is_halted }
+  claim if succeeds { @word == before.next().word }
+  claim if succeeds { @word_address == before.next().word_address }
+  claim if succeeds { @slot == before.next().slot }
+  claim if succeeds { @data_stack.as_plain() == before.next().data_stack }
+  claim if succeeds { @return_stack.as_plain() == before.next().return_stack }
+  claim if succeeds { @as_program() == before.next() }
 
   match op {
     :fetch => return @fetch()
@@ -433,6 +470,27 @@ fn Machine.fault(self, problem: Problem) -> Fault {
 }
 
 // The claims above are written in terms of these definitions, which are never compiled.
+
+// The machine as its program sees it, with no registers.
+internal spec fn Machine.as_program(self) -> Program {
+  claim result.op() == @next_op() by { cases @slot }
+  claim if @slot < slots_per_word {
+    result.jump_target() == isa.jump_target(@word, @slot, @counter)
+  } by {
+    cases @slot
+  }
+
+  Program {
+    memory: @memory,
+    counter: @counter,
+    is_halted: @is_halted,
+    word: @word,
+    word_address: @word_address,
+    slot: @slot,
+    data_stack: @data_stack.as_plain(),
+    return_stack: @return_stack.as_plain(),
+  }
+}
 
 // Whether two machines are the same in all that a program can see.
 spec fn Machine.looks_like(self, other: Machine) -> Bool {
