@@ -17,9 +17,13 @@ pub spec data Effect { taken: Int, left: List<u32> }
 // The entry that has n others above it. If there's none, the operation underflows and doesn't run.
 pub spec fn PlainStack.operand(self, n: Int) -> u32 { @entries.get(@entries.size - 1 - n) else 0 }
 
-pub spec fn PlainStack.problem(self, effect: Effect, name: StackName) -> Problem? {
-  if effect.taken > @entries.size { return :underflow(name) }
-  if @entries.size - effect.taken + effect.left.size > @max_depth { :overflow(name) } else { none }
+pub spec fn PlainStack.allows(self, effect: Effect) -> Bool {
+  effect.taken <= @entries.size and @entries.size - effect.taken + effect.left.size <= @max_depth
+}
+
+spec fn PlainStack.problem(self, effect: Effect, name: StackName) -> Problem? {
+  if @allows(effect) { return none }
+  if effect.taken > @entries.size { :underflow(name) } else { :overflow(name) }
 }
 
 pub spec fn PlainStack.after(self, effect: Effect) -> PlainStack {

@@ -1,4 +1,5 @@
 // A stack whose newest entries are in a ring of registers, and whose older ones are in memory.
+import ./chip { Registers }
 import ./program { PlainStack }
 
 const max_registers = 64
@@ -126,6 +127,10 @@ pub spec fn Stack.entry(self, i: Int) -> u32 {
 // The stack as a program sees it, with no registers.
 pub spec fn Stack.as_plain(self) -> PlainStack {
   PlainStack { entries: @all_entries(), max_depth: @shape.max_depth, deepest: @deepest }
+}
+
+pub spec fn Stack.as_registers(self) -> Registers {
+  Registers { size: @shape.registers, margin: @shape.margin, held: @depth - @in_memory() }
 }
 
 spec fn Stack.all_entries(self) -> [u32] {

@@ -7,6 +7,7 @@
 pub module
 
 import ./assembler
+import ./chip { Chip, Tally }
 import ./isa { slots_per_word }
 import ./program { Program }
 import ./stack { Stack }
@@ -171,6 +172,11 @@ pub fn Machine.step(edit self) -> Cycle? fails Fault {
     @as_program() == before.as_program()
   }
 
+  // It stalls, spills, fills and counts just when the rules for the bus say.
+  claim @as_chip() == before.as_chip().next()
+  claim if succeeds { result == before.as_chip().cycle() }
+  claim fails == (before.as_chip().fault() is not none)
+
   // Whatever is spilled or filled, no entry beneath the operation's operands changes.
   claim @data_stack.agrees_with(
     before.data_stack,
@@ -283,13 +289,10 @@ fn Machine.plain_dispatch(edit self) -> Cycle {
 
 inline fn Machine.cycle(edit self, op: Op) -> Cycle {
   proved require op == @next_op() and not @is_halted
-  spec before = (old self).as_program()
+  spec before = (old self).as_chip()
   claim if fails fault { before.fault() == fault and identical(self, old self) }
-  claim if succeeds and result is :ran(_, _) {
-    not before.has_stopped() and @as_program() == before.next()
-  }
-
-  claim if succeeds and result is :stalled(_, _) { @as_program() == before }
+  claim if succeeds { before.cycle() == result }
+  claim if succeeds { @as_chip() == before.next() }
 
   if @forced_transfer(op) is some(transfer) {
     @make(transfer)
@@ -313,12 +316,20 @@ fn count(edit total: Int) { total += 1 }
 
 // Returns what the background hardware would do with an idle bus. The data stack goes first.
 inline fn Machine.background_transfer(self) -> Transfer? {
+  claim result == @as_chip().background_transfer()
+
   if @data_stack.wanted_move() is some(move) { return Transfer { stack: :data_stack, move } }
   Transfer { stack: :return_stack, move: try @return_stack.wanted_move() }
 }
 
 // Returns the transfer that op has to wait for, if there is one. The data stack goes first.
 inline fn Machine.forced_transfer(self, op: Op) -> Transfer? {
+  proved require op == @next_op() and not @is_halted
+  claim if succeeds { result == @as_chip().forced_transfer() }
+  claim if fails fault {
+    @as_chip().forced_transfer() is none and @as_program().fault() == fault
+  }
+
   if @data_stack.obstacle(op.data_in, op.data_out) is some(obstacle) {
     return @cure(obstacle, :data_stack)
   }
@@ -338,7 +349,7 @@ inline fn Machine.cure(self, obstacle: stack.Obstacle, name: StackName) -> Trans
 inline fn Machine.make(edit self, transfer: Transfer) {
   proved require if transfer.stack == :data_stack { @data_stack.can_make(transfer.move) }
   proved require if transfer.stack == :return_stack { @return_stack.can_make(transfer.move) }
-  claim @as_program() == (old self).as_program()
+  claim @as_chip() == (old self).as_chip().after_transfer(transfer)
 
   match transfer.stack {
     :data_stack => @data_stack.make(transfer.move)
@@ -364,6 +375,7 @@ inline fn Machine.execute(edit self, op: Op) {
   claim if succeeds { @data_stack.as_plain() == before.next().data_stack }
   claim if succeeds { @return_stack.as_plain() == before.next().return_stack }
   claim if succeeds { @as_program() == before.next() }
+  claim if succeeds { @as_chip() == (old self).as_chip().after_operation() }
 
   match op {
     :fetch => return @fetch()
@@ -489,6 +501,16 @@ internal spec fn Machine.as_program(self) -> Program {
     slot: @slot,
     data_stack: @data_stack.as_plain(),
     return_stack: @return_stack.as_plain(),
+  }
+}
+
+// The machine as its designer sees it, with how many entries are in registers but not where.
+internal spec fn Machine.as_chip(self) -> Chip {
+  Chip {
+    program: @as_program(),
+    data_registers: @data_stack.as_registers(),
+    return_registers: @return_stack.as_registers(),
+    tally: Tally.of(@counts),
   }
 }
 

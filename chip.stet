@@ -1,0 +1,139 @@
+// What a program costs, as README.md's rules for the bus give it. A chip only counts how many
+// entries are in its registers, since program.stet has the entries themselves.
+//
+// Like that file, this is only for claims, and has to stay apart from the code that it judges.
+import ./program { Effect, PlainStack, Program }
+import ./stackcpu { Config, Counts, Cycle, Fault, Move, StackName, Transfer }
+
+pub spec data Registers { size: Int, margin: Int, held: Int = 0 }
+
+// The move that an operation has to wait for. It doesn't wait for an entry that doesn't exist, or
+// for room that it may not use.
+spec fn Registers.forced_move(self, stack: PlainStack, effect: Effect) -> Move? {
+  if @held < effect.taken <= stack.entries.size { return :fill }
+  if stack.allows(effect) and @after(effect).held > @size { :spill } else { none }
+}
+
+spec fn Registers.background_move(self, stack: PlainStack) -> Move? {
+  if @size - @held < @margin { return :spill }
+  if @held < @margin and @held < stack.entries.size { :fill } else { none }
+}
+
+spec fn Registers.after(self, effect: Effect) -> Registers {
+  Registers { ..self, held: @held - effect.taken + effect.left.size }
+}
+
+spec fn Registers.after_transfer(self, transfer: Transfer?, name: StackName) -> Registers {
+  made = transfer else return self
+  if made.stack != name { return self }
+  Registers { ..self, held: @held + if made.move == :fill { 1 } else { -1 } }
+}
+
+// These are a machine's Counts, with no limit on their size.
+pub spec data Tally {
+  fetches: Int = 0,
+  operations: Int = 0,
+  stalls: Int = 0,
+  background_transfers: Int = 0,
+}
+
+pub spec fn Tally.of(counts: Counts) -> Tally {
+  Tally {
+    fetches: counts.fetches,
+    operations: counts.operations,
+    stalls: counts.stalls,
+    background_transfers: counts.background_transfers,
+  }
+}
+
+spec fn Tally.after(self, cycle: Cycle) -> Tally {
+  match cycle {
+    :stalled(_, _) => Tally { ..self, stalls: @stalls + 1 }
+    :ran(op, transfer) => Tally {
+      fetches: @fetches + Int(op == :fetch),
+      operations: @operations + Int(op != :fetch),
+      stalls: @stalls,
+      background_transfers: @background_transfers + Int(transfer is not none),
+    }
+  }
+}
+
+pub spec data Chip {
+  program: Program,
+  data_registers: Registers,
+  return_registers: Registers,
+  tally: Tally = Tally {},
+}
+
+pub spec fn Chip.start(words: [u32], config: Config) -> Chip {
+  (on_data, on_return) = (config.data_stack, config.return_stack)
+  Chip {
+    program: Program.start(words, config),
+    data_registers: Registers { size: on_data.registers, margin: on_data.margin },
+    return_registers: Registers { size: on_return.registers, margin: on_return.margin },
+  }
+}
+
+// The data stack goes first, whether it stalls or faults.
+pub spec fn Chip.forced_transfer(self) -> Transfer? {
+  (stack, effect) = (@program.data_stack, @program.data_effect())
+  if @data_registers.forced_move(stack, effect) is some(move) {
+    return Transfer { stack: :data_stack, move }
+  }
+
+  if not stack.allows(effect) { return none }
+  move = try @return_registers.forced_move(@program.return_stack, @program.return_effect())
+  Transfer { stack: :return_stack, move }
+}
+
+pub spec fn Chip.background_transfer(self) -> Transfer? {
+  if @data_registers.background_move(@program.data_stack) is some(move) {
+    return Transfer { stack: :data_stack, move }
+  }
+
+  move = try @return_registers.background_move(@program.return_stack)
+  Transfer { stack: :return_stack, move }
+}
+
+// The chip as its operation leaves it, which is what the background hardware looks at.
+pub spec fn Chip.after_operation(self) -> Chip {
+  Chip {
+    program: @program.next(),
+    data_registers: @data_registers.after(@program.data_effect()),
+    return_registers: @return_registers.after(@program.return_effect()),
+    tally: @tally,
+  }
+}
+
+pub spec fn Chip.after_transfer(self, transfer: Transfer?) -> Chip {
+  Chip {
+    ..self,
+    data_registers: @data_registers.after_transfer(transfer, :data_stack),
+    return_registers: @return_registers.after_transfer(transfer, :return_stack),
+  }
+}
+
+// What happens in the next cycle, which is nothing if the chip has halted or faults there.
+pub spec fn Chip.cycle(self) -> Cycle? {
+  if @program.is_halted { return none }
+  if @forced_transfer() is some(transfer) { return :stalled(@program.op(), transfer) }
+  if @program.problem() is not none { return none }
+  is_bus_idle = @program.bus_address() is none
+  :ran(@program.op(), if is_bus_idle { @after_operation().background_transfer() } else { none })
+}
+
+// The fault that's reported in place of the next cycle.
+pub spec fn Chip.fault(self) -> Fault? {
+  if @cycle() is none { @program.fault() } else { none }
+}
+
+// The chip after one more cycle.
+pub spec fn Chip.next(self) -> Chip {
+  cycle = @cycle() else return self
+  moved = match cycle {
+    :stalled(_, transfer) => @after_transfer(transfer)
+    :ran(_, transfer) => @after_operation().after_transfer(transfer)
+  }
+
+  Chip { ..moved, tally: @tally.after(cycle) }
+}
