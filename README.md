@@ -91,14 +91,17 @@ Tokens are separated by spaces or lines, and `;` starts a comment.
 | `.zeros 100` | That many words of zeros |
 
 ## What's proved
-For any words, and any shape of the stacks:
-- A spill or a fill changes no entry of its stack. A pop returns the top entry wherever it has been kept, and no cycle changes an entry beneath its operation's operands.
-- When a fetch, literal, load or store runs, each stack has as many entries in memory as it had before. No cycle changes those numbers by more than one in all.
-- An operation runs or faults as soon as the registers are ready for it, and stalls for at most three cycles. A stall changes nothing that the program can see.
-- A jump that's taken replaces just the bits of the counter that lie below its slot.
-- Each cycle is counted once, the count of stalls is exact, and each deepest figure is the greatest depth that its stack has had after a cycle.
-- A fault happens only for a bad address, an underflow or an overflow, and changes nothing. `step` and `run_for` don't panic, short of running out of memory or counting 2^63 cycles.
+The claims compare the machine with two definitions that are never compiled. program.stet is the table of operations above, on plain lists with no registers. chip.stet adds the rules for the bus. For any words, and any shape of the stacks:
+- Each operation leaves the stacks, memory and counter just as program.stet says, however many entries are in registers. A stall, a spill or a fill changes nothing that the program can see.
+- Memory changes only by a `store`, and only at its address.
+- A conditional jump is taken exactly when its stack says so. A jump that's taken replaces just the bits of the counter that lie below its slot.
+- A cycle moves at most one entry, and none if it runs a fetch, literal, load or store. Stalls and background moves happen exactly when chip.stet says, and the transfer that `step` reports is the one that was made.
+- An operation runs as soon as the registers are ready for it, and stalls for at most three cycles before it runs or faults.
+- Each of the four counts is exact, and each deepest figure is the greatest depth that its stack has had after a cycle.
+- A bad address, an underflow or an overflow is always a fault, and nothing else is. The fault names the right problem, operation and word, and changes nothing.
+- `run_for` goes through the same cycles as calls of `step`, and meets the same fault. `run` returns the report of those cycles if the program halts within `max_cycles`, its fault if it meets one by then, and otherwise `OutOfCycles`.
+- `step` and `run_for` don't panic, short of running out of memory or counting 2^63 cycles.
 
-These are only tested: what each operation computes, when a conditional jump is taken, when the background hardware chooses to act, which fault is named, that `run` and `run_for` add up to the same as calls of `step`, and all of the assembler. The tests compare generated programs, cycle by cycle, with a plain model whose stacks never spill (tests/model.tests). That's also what shows that a whole program's results don't depend on its registers.
+The two definitions were written from this page, and no proof can show that they match it. They also take each operation's opcode from the code. So tests run hand-packed examples, and compare generated programs, cycle by cycle, with a separate plain model (tests/model.tests). All of the assembler is only tested, and so is the text of each error.
 
 A `StackShape` outside its limits, or a memory of 2^32 words or more, is checked at run time and panics.

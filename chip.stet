@@ -3,7 +3,7 @@
 //
 // Like that file, this is only for claims, and has to stay apart from the code that it judges.
 import ./program { Effect, PlainStack, Program }
-import ./stackcpu { Config, Counts, Cycle, Fault, Move, StackName, Transfer }
+import ./stackcpu { Config, Counts, Cycle, Fault, Move, Report, StackName, Transfer }
 
 pub spec data Registers { size: Int, margin: Int, held: Int = 0 }
 
@@ -115,6 +115,10 @@ pub spec fn Chip.after_transfer(self, transfer: Transfer?) -> Chip {
 
 // What happens in the next cycle, which is nothing if the chip has halted or faults there.
 pub spec fn Chip.cycle(self) -> Cycle? {
+  opaque
+
+  claim if @program.is_halted { result is none }
+
   if @program.is_halted { return none }
   if @forced_transfer() is some(transfer) { return :stalled(@program.op(), transfer) }
   if @program.problem() is not none { return none }
@@ -129,6 +133,10 @@ pub spec fn Chip.fault(self) -> Fault? {
 
 // The chip after one more cycle.
 pub spec fn Chip.next(self) -> Chip {
+  opaque
+
+  claim if @cycle() is none { result == self }
+
   cycle = @cycle() else return self
   moved = match cycle {
     :stalled(_, transfer) => @after_transfer(transfer)
@@ -136,4 +144,30 @@ pub spec fn Chip.next(self) -> Chip {
   }
 
   Chip { ..moved, tally: @tally.after(cycle) }
+}
+
+// The chip after this many cycles, or as it was when it halted or faulted.
+pub spec fn Chip.after(self, cycles: Int) -> Chip {
+  if cycles <= 0 { self } else { @after(cycles - 1).next() }
+}
+
+// The fault that it meets within this many cycles, if it meets one.
+pub spec fn Chip.fault_within(self, cycles: Int) -> Fault? {
+  if cycles <= 0 { none } else { @after(cycles - 1).fault() }
+}
+
+pub spec fn Chip.is_told_by(self, report: Report) -> Bool {
+  report.results == @program.data_stack.entries
+    and Tally.of(report.counts) == @tally
+    and report.deepest_data == @program.data_stack.deepest
+    and report.deepest_return == @program.return_stack.deepest
+}
+
+// Once a chip has halted or faulted, more cycles change nothing.
+pub proof fn stops_at(chip: Chip, stopped_at: Int, later: Int) {
+  require 0 <= stopped_at <= later, chip.after(stopped_at).cycle() is none
+  claim chip.after(later) == chip.after(stopped_at)
+  claim if stopped_at < later { chip.fault_within(later) == chip.after(stopped_at).fault() }
+
+  if stopped_at < later { stops_at(chip, stopped_at, later - 1) }
 }

@@ -106,6 +106,15 @@ pub fn assemble(source: Str, max_words: u32 = 0xffff_ffff) -> List<u32> fails As
 // Runs a program until it halts. To trace it, resume it or read its memory, use a Machine.
 pub fn run(take words: List<u32>, max_cycles: Size, config: Config = Config {}) -> Report
     fails Fault | OutOfCycles {
+  spec start = Chip.start(old words, config)
+  spec end = start.after(max_cycles)
+
+  // It reports a program that halts in time, and otherwise its fault, or that the cycles ran out.
+  claim succeeds == end.program.is_halted
+  claim if succeeds { end.is_told_by(result) }
+  claim if start.fault_within(max_cycles) is some(fault) { fails Fault(f) and f == fault }
+  claim if fails and start.fault_within(max_cycles) is none { fails OutOfCycles }
+
   var machine = Machine(words, config)
   machine.run_for(max_cycles)
   if not machine.is_halted { fail OutOfCycles { max_cycles } }
@@ -115,6 +124,7 @@ pub fn run(take words: List<u32>, max_cycles: Size, config: Config = Config {}) 
 // The words are all of the memory that the program can address, and it starts at the first.
 pub fn Machine.new(take words: List<u32>, config: Config = Config {}) -> Machine {
   require words.size <= u32.max_value()
+  claim result.as_chip() == Chip.start(old words, config)
 
   Machine {
     memory: words,
@@ -125,6 +135,8 @@ pub fn Machine.new(take words: List<u32>, config: Config = Config {}) -> Machine
 
 // Returns the results so far, and what they cost.
 pub fn Machine.report(self) -> Report {
+  claim @as_chip().is_told_by(result)
+
   Report {
     results: @data_stack.entries(),
     counts: @counts,
@@ -144,14 +156,27 @@ pub fn Machine.next_op(self) -> Op {
 
 // Runs this many more cycles, or fewer if the machine halts or faults.
 pub fn Machine.run_for(edit self, cycles: Size) fails Fault {
+  spec start = (old self).as_chip()
+
   claim never panics except [count]
   claim terminates
 
-  if @is_halted { return }
-  for _ in 0..cycles {
-    invariant not @is_halted
+  // It goes through the same cycles as `step` does, and meets the same fault.
+  claim @as_chip() == start.after(cycles)
+  claim if succeeds { start.fault_within(cycles) is none }
+  claim if fails fault { start.fault_within(cycles) == fault }
 
-    if @dispatch() is :ran(:halt, _) { break }
+  proof if start.cycle() is none { chip.stops_at(start, 0, cycles) }
+  if @is_halted { return }
+  for done in 0..cycles {
+    invariant not @is_halted and @as_chip() == start.after(done)
+    invariant start.fault_within(done) is none
+
+    proof if start.after(done).cycle() is none { chip.stops_at(start, done, cycles) }
+    if @dispatch() is :ran(:halt, _) {
+      proof chip.stops_at(start, done + 1, cycles)
+      break
+    }
   }
 }
 
@@ -243,7 +268,11 @@ pub fn Machine.step(edit self) -> Cycle? fails Fault {
 // the tests that its operation needs.
 inline fn Machine.dispatch(edit self) -> Cycle {
   proved require not @is_halted
+  spec before = (old self).as_chip()
   claim same as Machine.plain_dispatch
+  claim if fails fault { before.fault() == fault and identical(self, old self) }
+  claim if succeeds { before.cycle() == result and @as_chip() == before.next() }
+  claim if succeeds { @is_halted == (result is :ran(:halt, _)) }
 
   match @next_op() {
     :fetch => @cycle(:fetch)
@@ -293,6 +322,7 @@ inline fn Machine.cycle(edit self, op: Op) -> Cycle {
   claim if fails fault { before.fault() == fault and identical(self, old self) }
   claim if succeeds { before.cycle() == result }
   claim if succeeds { @as_chip() == before.next() }
+  claim if succeeds { @is_halted == (result is :ran(:halt, _)) }
 
   if @forced_transfer(op) is some(transfer) {
     @make(transfer)
