@@ -171,3 +171,8 @@ pub spec fn Program.next(self) -> Program {
     return_stack: @return_stack.after(@return_effect()),
   }
 }
+
+// The program after this many operations, or as it was when it halted or faulted.
+pub spec fn Program.after(self, operations: Int) -> Program {
+  if operations <= 0 { self } else { @after(operations - 1).next() }
+}
