@@ -101,6 +101,7 @@ The claims compare the machine with two definitions that are never compiled. pro
 - A bad address, an underflow or an overflow is always a fault, and nothing else is. The fault names the right problem, operation and word, and changes nothing.
 - `run_for` goes through the same cycles as calls of `step`, and meets the same fault. `run` returns the report of those cycles if the program halts within `max_cycles`, its fault if it meets one by then, and otherwise `OutOfCycles`.
 - The results or the fault that `run` reports are those of the program with no registers. So two designs with the same `max_depth`s that both halt give the same results and the same deepest figures.
+- If a program halts after n operations and fetches, `run` doesn't fail when `max_cycles` is 4n or more.
 - `step` and `run_for` don't panic, short of running out of memory or counting 2^63 cycles.
 
 The two definitions were written from this page, and no proof can show that they match it. They also take each operation's opcode from the code. So tests run hand-packed examples, and compare generated programs, cycle by cycle, with a separate plain model (tests/model.tests). All of the assembler is only tested, and so is the text of each error.

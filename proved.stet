@@ -1,6 +1,6 @@
 // The rules about whole runs. `run` is proved to follow a Chip, so these start from there.
-import ./chip { Chip }
-import ./program { Program }
+import ./chip { Chip, Registers }
+import ./program { Effect, Program }
 import ./stackcpu { Config, Fault, run }
 
 // Spilling never changes what a program pops: a run's answer is that of the program alone.
@@ -32,6 +32,24 @@ pub proof fn designs_agree(words: List<u32>, a: Config, b: Config, a_cycles: Siz
   ends_as_its_program(Chip.start(words, a), a_cycles)
   ends_as_its_program(Chip.start(words, b), b_cycles)
   stays_stopped(Program.start(words, a), min(a_cycles, b_cycles), max(a_cycles, b_cycles))
+}
+
+// Stalls can't keep a program from its answer: four cycles for each operation or fetch are enough.
+pub proof fn four_cycles_each_are_enough(words: List<u32>, max_cycles: Size, config: Config) {
+  spec start = Chip.start(words, config)
+
+  claim if run(words, max_cycles, config) fails {
+    not Program.start(words, config).after(max_cycles / 4).is_halted
+  }
+
+  keeps_going(start, max_cycles)
+  follows_its_program(start, max_cycles)
+  ends_as_its_program(start, max_cycles)
+  waits_less(start.after(max_cycles))
+  stays_stopped(start.program, max_cycles / 4, max_cycles)
+  if max_cycles / 4 <= progress(start, max_cycles) {
+    stays_stopped(start.program, max_cycles / 4, progress(start, max_cycles))
+  }
 }
 
 // How many operations, fetches included, a chip runs in this many cycles.
@@ -79,4 +97,57 @@ proof fn stays_stopped(program: Program, stopped_at: Int, later: Int) {
   }
 
   if stopped_at < later { stays_stopped(program, stopped_at, later - 1) }
+}
+
+spec fn is_sound(registers: Registers) -> Bool {
+  registers.size >= 3
+    and registers.margin <= registers.size
+    and 0 <= registers.held <= registers.size
+}
+
+spec fn has_sound_registers(chip: Chip) -> Bool {
+  is_sound(chip.data_registers) and is_sound(chip.return_registers)
+}
+
+spec fn moves_needed(registers: Registers, effect: Effect) -> Int {
+  missing = effect.taken - registers.held
+  max(missing, 0) + max(effect.left.size - missing - registers.size, 0)
+}
+
+// How many more cycles the next operation can stall for.
+spec fn wait(chip: Chip) -> Int {
+  opaque
+
+  moves_needed(chip.data_registers, chip.program.data_effect())
+    + moves_needed(chip.return_registers, chip.program.return_effect())
+}
+
+proof fn waits_less(chip: Chip) {
+  require has_sound_registers(chip)
+  claim 0 <= wait(chip) <= 3
+  claim has_sound_registers(chip.next())
+  claim if chip.cycle() is some(:stalled(_, _)) { wait(chip.next()) == wait(chip) - 1 }
+  claim if chip.cycle() is none { chip.program.has_stopped() }
+
+  unfold chip.next()
+  unfold chip.cycle()
+  unfold wait(chip)
+  unfold wait(chip.next())
+}
+
+proof fn keeps_going(chip: Chip, cycles: Int) {
+  spec end = chip.after(cycles)
+
+  require cycles >= 0, has_sound_registers(chip)
+
+  claim has_sound_registers(end)
+  claim end.cycle() is none or cycles <= 4 * progress(chip, cycles) + 3 - wait(end)
+
+  if cycles > 0 {
+    keeps_going(chip, cycles - 1)
+    runs_one_operation_or_none(chip.after(cycles - 1))
+    waits_less(chip.after(cycles - 1))
+  }
+
+  waits_less(end)
 }
