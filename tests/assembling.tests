@@ -17,6 +17,17 @@ test "data, zeros and labels start a new word" {
   expect words == [1 << 27, 1 << 27, 1, 0, 0, 0xffff_ffff, 8, 1 << 27]
 }
 
+test "nothing is packed after a fetch, an exit or a halt" {
+  (name, opcode) = each(("fetch", 0), ("halt", 2), ("exit", 3))
+  expect assemble("nop {name} nop") == [u32(1 << 27 | opcode << 22), 1 << 27]
+}
+
+test "a label's name has only letters, digits and underscores" {
+  expect results_of("jump _Step_2 1 _Step_2: 2 halt") == [2]
+  token = each("a-b:", "a.b:", "a::", "-a:", "é:")
+  expect assemble(token) fails AssemblyError { mistake: :bad_label, .. }
+}
+
 test "a label can be pushed, and then loaded from or jumped to" {
   expect results_of("literal answer load halt answer: .word 42") == [42]
   expect results_of("literal there to_return exit 1 there: 2 halt") == [2]
@@ -28,6 +39,15 @@ test "a jump stays in the last slot only if two bits can reach its label" {
   expect assemble("nop nop nop nop nop jump end .zeros 2 end:") == [u32(nops | jump << 2 | 3), 0, 0]
   expect assemble("nop nop nop nop nop jump end .zeros 3 end:")
     == [u32(nops), u32(jump << 27 | 5), 0, 0, 0]
+}
+
+test "a jump back stays in the last slot only if its label is in the counter's page" {
+  nops = 0b00001_00001_00001_00001_00001 << 7
+  jump = 0b00100
+  expect assemble("nop back: .zeros 1 nop nop nop nop nop jump back")
+    == [1 << 27, 0, u32(nops | jump << 2 | 1)]
+  expect assemble("nop back: .zeros 2 nop nop nop nop nop jump back")
+    == [1 << 27, 0, 0, u32(nops), u32(jump << 27 | 1)]
 }
 
 test "a jump is moved if moving another takes its label out of reach" {
