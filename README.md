@@ -91,7 +91,7 @@ Tokens are separated by spaces or lines, and `;` starts a comment.
 | `.zeros 100` | That many words of zeros |
 
 ## What's proved
-The claims compare the machine with two definitions that are never compiled. program.stet is the table of operations above, on plain lists with no registers. chip.stet adds the rules for the bus. For any words, and any shape of the stacks:
+The claims compare the machine with two definitions that are never compiled. program.stet is the table of operations above, on plain lists with no registers. chip.stet adds the rules for the bus. For any memory of fewer than 2^32 words, and any shape of the stacks:
 - Each operation leaves the stacks, memory and counter just as program.stet says, however many entries are in registers. A stall, a spill or a fill changes nothing that the program can see.
 - Memory changes only by a `store`, and only at its address.
 - A conditional jump is taken exactly when its stack says so. A jump that's taken replaces just the bits of the counter that lie below its slot.
@@ -102,7 +102,7 @@ The claims compare the machine with two definitions that are never compiled. pro
 - `run_for` goes through the same cycles as calls of `step`, and meets the same fault. `run` returns the report of those cycles if the program halts within `max_cycles`, its fault if it meets one by then, and otherwise `OutOfCycles`.
 - The results or the fault that `run` reports are those of the program with no registers. So two designs with the same `max_depth`s that both halt give the same results and the same deepest figures.
 - If a program halts after n operations and fetches, `run` doesn't fail when `max_cycles` is 4n or more.
-- `step` and `run_for` don't panic, short of running out of memory or counting 2^63 cycles.
+- `step`, `run_for` and `run` don't panic, short of running out of memory or counting 2^63 cycles.
 
 The two definitions were written from this page, and no proof can show that they match it. They also take each operation's opcode from the code. So tests run hand-packed examples, and compare generated programs, cycle by cycle, with a separate plain model (tests/model.tests). All of the assembler is only tested, and so is the text of each error.
 

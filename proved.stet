@@ -7,6 +7,8 @@ import ./stackcpu { Config, Fault, run }
 pub proof fn results_are_the_programs(words: List<u32>, max_cycles: Size, config: Config) {
   spec end = Program.start(words, config).after(max_cycles)
 
+  require words.size <= u32.max_value()
+
   claim if run(words, max_cycles, config) returns report {
     end.is_halted and report.results == end.data_stack.entries
   }
@@ -21,6 +23,7 @@ pub proof fn results_are_the_programs(words: List<u32>, max_cycles: Size, config
 
 // So two designs that both halt give the same results, whatever their registers and margins.
 pub proof fn designs_agree(words: List<u32>, a: Config, b: Config, a_cycles: Size, b_cycles: Size) {
+  require words.size <= u32.max_value()
   require a.data_stack.max_depth == b.data_stack.max_depth
   require a.return_stack.max_depth == b.return_stack.max_depth
   claim if run(words, a_cycles, a) returns x and run(words, b_cycles, b) returns y {
@@ -37,6 +40,8 @@ pub proof fn designs_agree(words: List<u32>, a: Config, b: Config, a_cycles: Siz
 // Stalls can't keep a program from its answer: four cycles for each operation or fetch are enough.
 pub proof fn four_cycles_each_are_enough(words: List<u32>, max_cycles: Size, config: Config) {
   spec start = Chip.start(words, config)
+
+  require words.size <= u32.max_value()
 
   claim if run(words, max_cycles, config) fails {
     not Program.start(words, config).after(max_cycles / 4).is_halted

@@ -109,6 +109,10 @@ pub fn run(take words: List<u32>, max_cycles: Size, config: Config = Config {}) 
   spec start = Chip.start(old words, config)
   spec end = start.after(max_cycles)
 
+  require words.size <= u32.max_value()
+  claim never panics except [count]
+  claim terminates
+
   // It reports a program that halts in time, and otherwise its fault, or that the cycles ran out.
   claim succeeds == end.program.is_halted
   claim if succeeds { end.is_told_by(result) }
