@@ -16,9 +16,6 @@ pub proof fn results_are_the_programs(words: List<u32>, max_cycles: Size, config
   claim if run(words, max_cycles, config) fails Fault(fault) { end.fault() == fault }
 
   ends_as_its_program(Chip.start(words, config), max_cycles)
-  if max_cycles > 0 {
-    ends_as_its_program(Chip.start(words, config), max_cycles - 1)
-  }
 }
 
 // So two designs that both halt give the same results, whatever their registers and margins.
@@ -50,7 +47,6 @@ pub proof fn four_cycles_each_are_enough(words: List<u32>, max_cycles: Size, con
   keeps_going(start, max_cycles)
   follows_its_program(start, max_cycles)
   ends_as_its_program(start, max_cycles)
-  waits_less(start.after(max_cycles))
   stays_stopped(start.program, max_cycles / 4, max_cycles)
   if max_cycles / 4 <= progress(start, max_cycles) {
     stays_stopped(start.program, max_cycles / 4, progress(start, max_cycles))
@@ -68,21 +64,7 @@ proof fn follows_its_program(chip: Chip, cycles: Int) {
   claim 0 <= progress(chip, cycles) <= cycles
   claim chip.after(cycles).program == chip.program.after(progress(chip, cycles))
 
-  if cycles > 0 {
-    follows_its_program(chip, cycles - 1)
-    runs_one_operation_or_none(chip.after(cycles - 1))
-  }
-}
-
-proof fn runs_one_operation_or_none(chip: Chip) {
-  spec ran = chip.cycle() is some(:ran(_, _))
-  spec tally = chip.next().tally
-
-  claim chip.next().program == if ran { chip.program.next() } else { chip.program }
-  claim tally.fetches + tally.operations == chip.tally.fetches + chip.tally.operations + Int(ran)
-
-  unfold chip.next()
-  unfold chip.cycle()
+  if cycles > 0 { follows_its_program(chip, cycles - 1) }
 }
 
 proof fn ends_as_its_program(chip: Chip, cycles: Int) {
@@ -92,6 +74,8 @@ proof fn ends_as_its_program(chip: Chip, cycles: Int) {
   }
 
   follows_its_program(chip, cycles)
+
+  // Stalls leave the chip behind its program, but that doesn't show once the program has stopped.
   stays_stopped(chip.program, progress(chip, cycles), cycles)
 }
 
@@ -150,7 +134,6 @@ proof fn keeps_going(chip: Chip, cycles: Int) {
 
   if cycles > 0 {
     keeps_going(chip, cycles - 1)
-    runs_one_operation_or_none(chip.after(cycles - 1))
     waits_less(chip.after(cycles - 1))
   }
 

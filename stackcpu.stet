@@ -151,9 +151,7 @@ pub fn Machine.report(self) -> Report {
 
 // Returns the operation that the next cycle will try to run.
 pub fn Machine.next_op(self) -> Op {
-  claim result == if @slot < slots_per_word { isa.op_at(@word, @slot) } else { :fetch } by {
-    cases @slot
-  }
+  claim result == if @slot < slots_per_word { isa.op_at(@word, @slot) } else { :fetch }
 
   isa.op_at(@queue, 0)
 }
@@ -400,6 +398,8 @@ inline fn Machine.execute(edit self, op: Op) {
   spec before = (old self).as_program()
   claim if fails fault { before.fault() == fault and identical(self, old self) }
   claim if succeeds { before.fault() is none }
+
+  // It leaves what the program would. The search is much shorter when it takes a field at a time.
   claim if succeeds { @memory == before.next().memory }
   claim if succeeds { @counter == before.next().counter }
   claim if succeeds { @is_halted == before.next().is_halted }
