@@ -118,6 +118,22 @@ test "a program can have max_words, and never more than addresses can count" {
   }
 }
 
+test "too_large names the first line that doesn't fit, even if a later one is huge" {
+  expect stackcpu.assemble(
+    ".zeros 100\nnop\n.zeros 0xffffffff",
+    max_words: 10,
+  ) fails AssemblyError { line: 1, token: "100", mistake: :too_large }
+}
+
+test "a jump that shares a word isn't counted as two at the end of the address space" {
+  // The first line has exactly 0xffffffff words.
+  expect stackcpu.assemble("nop jump end end: .zeros 0xfffffffe\nnop") fails AssemblyError {
+    line: 2,
+    token: "nop",
+    mistake: :too_large,
+  }
+}
+
 test "a mistake says what's wrong" {
   error = AssemblyError { line: 4, token: "again", mistake: :unknown_label }
   expect "{error}" == "line 4: again isn't defined"
