@@ -134,6 +134,31 @@ test "a jump that shares a word isn't counted as two at the end of the address s
   }
 }
 
+// No line's size depends on those after it, since the only jump goes back.
+table Line | source: Str {
+  nops     | "nop nop nop"
+  literal  | "7"
+  jump     | "jump start"
+  zeros    | ".zeros 2"
+}
+
+type Room = u32 where it < 16
+
+test "too_large names the first line that doesn't fit" (lines: List<Line>, room: Room) {
+  var source = "start:", first_too_large = 1
+  for line in lines {
+    source.add(" {line.source}\n")
+    if assemble(source).size <= room { first_too_large += 1 }
+  }
+
+  // The lines go at either end of the address space, and the one that's added never fits.
+  base = each(u32(16), 0xffff_fff0)
+  expect stackcpu.assemble(
+    ".zeros {base} {source} .zeros 0xffffffff",
+    max_words: base + room,
+  ) fails AssemblyError { line, mistake: :too_large, .. } and line == first_too_large
+}
+
 test "a mistake says what's wrong" {
   error = AssemblyError { line: 4, token: "again", mistake: :unknown_label }
   expect "{error}" == "line 4: again isn't defined"
