@@ -53,11 +53,16 @@ pub fn assemble(source: Str, max_words: u32) -> List<u32> fails AssemblyError {
   // How far a jump reaches depends on its slot, and where its label is depends on the other jumps.
   // Giving every jump a new word shows how far ahead each label could be. A jump then shares a word
   // only if it would reach that far, so no choice ever has to be undone.
-  loose = lay_out(items, u32.max_value(), (_, _, _) => false)
-  layout = lay_out(items, max_words, (so_far, label, place) => {
-    distance = Int(loose.labels[label]) - loose.places[so_far.places.size].counter
+  loose = lay_out(items, (_, _, _) => false)
+  layout = lay_out(items, (so_far, label, place) => {
+    distance = loose.labels[label] - loose.places[so_far.places.size].counter
     place.reaches(so_far.labels.get(label) else (place.counter + distance))
   })
+
+  for i, item in items {
+    end = layout.places[i].counter + item.statement.extra_words()
+    if end > max_words { fail item.token.error(:too_large) }
+  }
 
   encode(items, layout)
 }
@@ -140,22 +145,25 @@ fn unsigned_of(text: Str) -> u32? {
 }
 
 // Where an item goes. `counter` is the program counter as an operation starts, which is also where
-// a literal's value goes. Data has only an address.
-type Place { address: u32, slot: Slot = 0, counter: u32 = 0 }
+// a literal's value or any data goes.
+type Place { address: Int, slot: Slot = 0, counter: Int }
 
 // Whether a jump here can go to the target.
 fn Place.reaches(self, target: Int) -> Bool {
-  u32.of(target) is some(address) and isa.jump_target(address, @slot, @counter) == address
+  u32.of(target) is some(address)
+    and u32.of(@counter) is some(counter)
+    and isa.jump_target(address, @slot, counter) == address
 }
 
-// There's a place for each item, and an address for each label.
-type Layout { places: List<Place> = [], labels: List<u32> = [], size: u32 = 0 }
+// There's a place for each item, and an address for each label. A layout may be of any size, since
+// a trial one can be too large when the real one isn't.
+type Layout { places: List<Place> = [], labels: List<Int> = [], size: Int = 0 }
 
 // `may_share` decides whether a jump to a label can have a place in a word that's partly full.
-fn lay_out(items: [Item], max_words: u32, may_share: fn(Layout, Size, Place) -> Bool) -> Layout {
-  var layout = Layout {}, word_address: u32 = 0, slot = slots_per_word
+fn lay_out(items: [Item], may_share: fn(Layout, Size, Place) -> Bool) -> Layout {
+  var layout = Layout {}, word_address = 0, slot = slots_per_word
   for item in items {
-    var place = Place { address: layout.size }
+    var place = Place { address: layout.size, counter: layout.size }
     if item.statement is :plain(_) | :literal(_) | :jump(_, _) {
       if slot < slots_per_word and item.statement is :jump(_, label) {
         shared = Place { address: word_address, slot, counter: layout.size }
@@ -164,7 +172,7 @@ fn lay_out(items: [Item], max_words: u32, may_share: fn(Layout, Size, Place) -> 
 
       if slot == slots_per_word {
         (word_address, slot) = (layout.size, 0)
-        layout.grow(1, max_words, item.token)
+        layout.size += 1
       }
 
       place = Place { address: word_address, slot, counter: layout.size }
@@ -172,16 +180,11 @@ fn lay_out(items: [Item], max_words: u32, may_share: fn(Layout, Size, Place) -> 
 
     if item.statement is :label { layout.labels.push(layout.size) }
     layout.places.push(place)
-    layout.grow(item.statement.extra_words(), max_words, item.token)
+    layout.size += item.statement.extra_words()
     slot = if item.statement.ends_word() { slots_per_word } else { slot + 1 }
   }
 
   layout
-}
-
-fn Layout.grow(edit self, words: u32, max_words: u32, token: Token) {
-  if Int(@size) + words > max_words { fail token.error(:too_large) }
-  @size += words
 }
 
 // How many whole words it takes, apart from any slot.
@@ -210,7 +213,7 @@ fn encode(items: [Item], layout: Layout) -> List<u32> {
       :jump(op, label) => {
         target = layout.labels[label]
         if not place.reaches(target) { fail items[i].token.error(:out_of_reach) }
-        address = target & isa.address_mask(place.slot)
+        address = u32(target) & isa.address_mask(place.slot)
         words[place.address] |= isa.in_slot(op, place.slot) | address
       }
       :data(value) => words[place.address] = layout.bits_of(value)
@@ -224,6 +227,6 @@ fn encode(items: [Item], layout: Layout) -> List<u32> {
 fn Layout.bits_of(self, value: Value) -> u32 {
   match value {
     :number(number) => number
-    :label(label) => @labels[label]
+    :label(label) => u32(@labels[label])
   }
 }
