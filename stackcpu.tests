@@ -191,6 +191,10 @@ test "a fault says what went wrong" {
   expect "{fault}" == "add can't run after word 2 was fetched: the data stack has too few entries"
 }
 
+test "an empty memory's fault doesn't say that a word was fetched" {
+  expect results_of([]) fails Fault(fault) and "{fault}" == "fetch can't run: memory has no words"
+}
+
 test "a program has to halt within its cycles" {
   words = [word([:nop, :halt])]
   expect run(words, 3).counts.cycles() == 3
