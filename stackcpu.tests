@@ -195,6 +195,20 @@ test "an empty memory's fault doesn't say that a word was fetched" {
   expect results_of([]) fails Fault(fault) and "{fault}" == "fetch can't run: memory has no words"
 }
 
+test "a fault's text names the last word that was fetched, if there was one" (words: List<u32>) {
+  var machine = Machine(words), fetched: u32? = none
+  for _ in 0..50 {
+    counter = machine.counter
+    cycle = machine.step() catch fault {
+      (_, rest) = "{fault}".cut_text("after word ")
+      expect rest.map(text => "{text.cut(' ').0}") == fetched.map(address => "{address}")
+      return
+    }
+
+    if cycle is some(:ran(:fetch, _)) { fetched = counter }
+  }
+}
+
 test "a program has to halt within its cycles" {
   words = [word([:nop, :halt])]
   expect run(words, 3).counts.cycles() == 3
