@@ -15,5 +15,6 @@ None.
 ## Other rules
 - A `store` to the word that's running doesn't change its remaining slots, but does change a literal that hasn't been read yet.
 - An operation may stall before it faults, and those stalls are counted.
+- A fault's `address` is that of the last word that was fetched. With no words at all it's 0, and the fault's text says that memory has none.
 - The assembler starts a new word after `fetch`, `exit` and `halt`, as it does after a jump.
 - The assembler refuses a jump whose label is in another page of 2^27 words, and doesn't replace it with `to_return exit`.

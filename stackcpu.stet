@@ -36,12 +36,14 @@ pub type Cycle =
 
 pub type Problem = bad_address(u32) | underflow(StackName) | overflow(StackName)
 
-// The operation that couldn't run, and why. `address` is that of the last word that was fetched.
+// The operation that couldn't run, and why. `address` is that of the last word that was fetched, or
+// 0 if memory has no words.
 pub data Fault { problem: Problem, op: Op, address: u32 }
 
 Fault is Shown {
   fn text(self) -> Text {
     what = match @problem {
+      :bad_address(0) => return "{@op.name} can't run: memory has no words"
       :bad_address(address) => "address {address} is outside memory"
       :underflow(:data_stack) => "the data stack has too few entries"
       :underflow(:return_stack) => "the return stack has too few entries"
