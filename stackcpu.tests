@@ -187,8 +187,21 @@ test "a stack that underflows or overflows is a fault" {
 }
 
 test "a fault says what went wrong" {
-  fault = Fault { problem: :underflow(:data_stack), op: :add, address: 2 }
-  expect "{fault}" == "add can't run after word 2 was fetched: the data stack has too few entries"
+  (op, problem, what) = each(
+    (Op.add, Problem.underflow(:data_stack), "the data stack has too few entries"),
+    (:exit, :underflow(:return_stack), "the return stack has too few entries"),
+    (:dup, :overflow(:data_stack), "the data stack would pass its max_depth"),
+    (:call, :overflow(:return_stack), "the return stack would pass its max_depth"),
+    (:load, :bad_address(9), "address 9 is outside memory"),
+  )
+
+  fault = Fault { problem, op, address: 2 }
+  expect "{fault}" == "{op.name} can't run after word 2 was fetched: {what}"
+}
+
+test "running out of cycles names the limit" {
+  error = OutOfCycles { max_cycles: 5 }
+  expect "{error}" == "the program didn't halt within max_cycles, which is 5"
 }
 
 test "an empty memory's fault doesn't say that a word was fetched" {

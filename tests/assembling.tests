@@ -160,8 +160,19 @@ test "too_large names the first line that doesn't fit" (lines: List<Line>, room:
 }
 
 test "a mistake says what's wrong" {
-  error = AssemblyError { line: 4, token: "again", mistake: :unknown_label }
-  expect "{error}" == "line 4: again isn't defined"
+  (mistake, what) = each(
+    (stackcpu.Mistake.unknown_word, "isn't an operation, a number, a label or a directive"),
+    (:bad_number, "isn't a number that fits here"),
+    (:bad_label, "isn't a name of letters, digits and underscores that starts with no digit"),
+    (:missing_operand, "needs an operand after it"),
+    (:repeated_label, "is defined twice"),
+    (:unknown_label, "isn't defined"),
+    (:out_of_reach, "is too far away, even for a jump that has a word to itself"),
+    (:too_large, "would make the program longer than max_words"),
+  )
+
+  error = AssemblyError { line: 4, token: "again", mistake }
+  expect "{error}" == "line 4: again {what}"
 }
 
 test "no text makes it panic" (source: Str) {
