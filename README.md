@@ -97,7 +97,8 @@ The claims compare the machine with two definitions that are never compiled. pro
 - A conditional jump is taken exactly when its stack says so. A jump that's taken replaces just the bits of the counter that lie below its slot.
 - A cycle moves at most one entry, and none if it runs a fetch, literal, load or store. Stalls and background moves happen exactly when chip.stet says, and the transfer that `step` reports is the one that was made.
 - An operation runs as soon as the registers are ready for it, and stalls for at most three cycles before it runs or faults.
-- Each of the four counts is exact, and each deepest figure is the greatest depth that its stack has had after a cycle.
+- The background hardware never spills or fills past the opposite margin, so it doesn't undo its own work.
+- Each of the four counts is exact, `cycles()` goes up by one in each cycle, and each deepest figure is the greatest depth that its stack has had after a cycle.
 - A bad address, an underflow or an overflow is always a fault, and nothing else is. The fault names the right problem, operation and word, and changes nothing.
 - `run_for` goes through the same cycles as calls of `step`, and meets the same fault. `run` returns the report of those cycles if the program halts within `max_cycles`, its fault if it meets one by then, and otherwise `OutOfCycles`.
 - The results or the fault that `run` reports are those of the program with no registers. So two designs with the same `max_depth`s that both halt give the same results and the same deepest figures.

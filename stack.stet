@@ -61,6 +61,10 @@ pub fn Stack.obstacle(self, taken: u8, left: u8) -> Obstacle? {
 
 // Returns the move that the background hardware would make if the bus were free.
 pub fn Stack.wanted_move(self) -> Move? {
+  // It never undoes its own work, since a move toward one margin doesn't cross the other.
+  claim if result == :spill { @held() - 1 >= @shape.margin }
+  claim if result == :fill { @shape.registers - (@held() + 1) >= @shape.margin }
+
   if @held() > @shape.registers - @shape.margin { return :spill }
   if @held() < @shape.margin and not @spilled.is_empty() { :fill } else { none }
 }

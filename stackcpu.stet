@@ -262,6 +262,7 @@ pub fn Machine.step(edit self) -> Cycle? fails Fault {
   claim @counts.operations
     == before.counts.operations + Int(succeeds and result is some(:ran(op, _)) and op != :fetch)
   claim @counts.stalls == before.counts.stalls + Int(succeeds and result is some(:stalled(_, _)))
+  claim @counts.cycles() == before.counts.cycles() + Int(succeeds and result is not none)
   claim @data_stack.deepest == max(before.data_stack.deepest, @data_stack.depth)
   claim @return_stack.deepest == max(before.return_stack.deepest, @return_stack.depth)
 

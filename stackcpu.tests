@@ -81,6 +81,18 @@ test "a short jump at the end of a page lands in the next one" {
   expect machine.word_address == 0b110
 }
 
+test "the defaults are those in README.md" {
+  shape = StackShape { registers: 8, margin: 2, max_depth: 1024 }
+  expect Config {} == Config { data_stack: shape, return_stack: shape }
+}
+
+test "README.md's example" {
+  words = assemble("1 2 3 4 5 add add add add halt", max_words: 100)
+  report = run(words, 1000, Config { data_stack: StackShape { registers: 4 } })
+  expect report.results == [15] and report.deepest_data == 5
+  expect report.counts.cycles() == 13 and report.counts.stalls == 1
+}
+
 const no_background = StackShape { registers: 3, margin: 0 }
 const eager = StackShape { registers: 3, margin: 1 }
 const data_spill = Transfer { stack: :data_stack, move: :spill }
