@@ -26,7 +26,7 @@ fn main() {
 | `Machine(words, config)` | Makes a machine that you drive yourself. Read its `memory`, `counter`, `is_halted` and `report()` at any time, even after a fault. |
 | `machine.step()` | Runs one cycle, and says what ran or stalled and which entry was moved. It returns none after a `halt`. |
 | `machine.run_for(cycles)` | Runs up to that many cycles, at full speed. |
-| `assemble(source, max_words)` | Packs text into words, or fails with an `AssemblyError` that names the line. `max_words` may be left out, but set it for text that you don't trust, since one `.zeros` can ask for gigabytes. |
+| `assemble(source, max_words)` | Packs text into words, or fails with an `AssemblyError` that names the line. `max_words` may be left out, but set it for text that you don't trust, since one `.zeros` can ask for gigabytes. `stet check` warns a server that leaves it out. |
 
 `config` may be left out. It has a `StackShape` for `data_stack` and another for `return_stack`:
 
@@ -105,6 +105,8 @@ The claims compare the machine with two definitions that are never compiled. pro
 - If a program halts after n operations and fetches, `run` doesn't fail when `max_cycles` is 4n or more.
 - `step`, `run_for` and `run` don't panic, short of running out of memory or counting 2^63 cycles.
 
-The two definitions were written from this page, and no proof can show that they match it. They also take each operation's opcode from the code. So tests run hand-packed examples, and compare generated programs, cycle by cycle, with a separate plain model (tests/model.tests). All of the assembler is only tested, and so is the text of each error.
+`assemble` always ends, and never returns more than `max_words`, or more words than a machine can hold.
+
+The two definitions were written from this page, and no proof can show that they match it. They also take each operation's opcode from the code. So tests run hand-packed examples, and compare generated programs, cycle by cycle, with a separate plain model (tests/model.tests). The rest of the assembler is only tested: which words it makes, which text it refuses, and that it doesn't panic. tests/reading_back.tests reads generated programs back from their words. The text of each error and the defaults of a `StackShape` are only tested too.
 
 A `StackShape` outside its limits, or a memory of 2^32 words or more, is checked at run time and panics.

@@ -46,6 +46,9 @@ type Statement = label | plain(Op) | literal(Value) | jump(Op, Size) | data(Valu
 type Item { statement: Statement, token: Token }
 
 pub fn assemble(source: Str, max_words: u32) -> List<u32> fails AssemblyError {
+  claim if succeeds { result.size <= max_words }
+  claim terminates
+
   tokens = tokens_of(source)
   labels = labels_in(tokens)
   items = parse(tokens, labels)
@@ -161,8 +164,12 @@ type Layout { places: List<Place> = [], labels: List<Int> = [], size: Int = 0 }
 
 // `may_share` decides whether a jump to a label can have a place in a word that's partly full.
 fn lay_out(items: [Item], may_share: fn(Layout, Size, Place) -> Bool) -> Layout {
+  claim result.ends_after(items)
+
   var layout = Layout {}, word_address = 0, slot = slots_per_word
-  for item in items {
+  for i, item in items {
+    invariant layout.ends_after(items[..i])
+
     var place = Place { address: layout.size, counter: layout.size }
     if item.statement is :plain(_) | :literal(_) | :jump(_, _) {
       if slot < slots_per_word and item.statement is :jump(_, label) {
@@ -187,6 +194,13 @@ fn lay_out(items: [Item], may_share: fn(Layout, Size, Place) -> Bool) -> Layout 
   layout
 }
 
+// Whether each item has a place, and no word comes after those of the last.
+spec fn Layout.ends_after(self, items: [Item]) -> Bool {
+  if @places.size != items.size { return false }
+  last = items.last() else return @size == 0
+  @size == @places[items.size - 1].counter + last.statement.extra_words()
+}
+
 // How many whole words it takes, apart from any slot.
 table Statement.extra_words(self) -> u32 {
   :literal(_) or :data(_) => 1
@@ -202,6 +216,8 @@ table Statement.ends_word(self) -> Bool {
 }
 
 fn encode(items: [Item], layout: Layout) -> List<u32> {
+  claim if succeeds { result.size == layout.size }
+
   var words = List.filled(layout.size, u32(0))
   for i, place in layout.places {
     match items[i].statement {

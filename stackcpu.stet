@@ -6,6 +6,7 @@
 
 pub module
 
+import system
 import ./assembler
 import ./chip { Chip, Tally }
 import ./isa { slots_per_word }
@@ -101,8 +102,13 @@ pub type Machine {
 
 // Packs a program's text into words. README.md describes the notation. One `.zeros` can ask for
 // gigabytes, so lower max_words if you don't trust the source.
-pub fn assemble(source: Str, max_words: u32 = 0xffff_ffff) -> List<u32> fails AssemblyError {
-  assembler.assemble(source, max_words)
+pub fn assemble(source: Str, max_words: Size = system.default_decode_limit) -> List<u32>
+    fails AssemblyError {
+  // The words are within the caller's limit, and never too many for a Machine.
+  claim if succeeds { result.size <= max_words and result.size <= u32.max_value() }
+  claim terminates
+
+  assembler.assemble(source, u32(min(max_words, u32.max_value())))
 }
 
 // Runs a program until it halts. To trace it, resume it or read its memory, use a Machine.
