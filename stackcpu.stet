@@ -157,7 +157,8 @@ pub fn Machine.report(self) -> Report {
   }
 }
 
-// Returns the operation that the next cycle will try to run.
+// Returns the operation that the next cycle will try to run. After a halt, it's one that never
+// runs.
 pub fn Machine.next_op(self) -> Op {
   claim result == if @slot < slots_per_word { isa.op_at(@word, @slot) } else { :fetch }
 

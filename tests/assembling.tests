@@ -93,6 +93,7 @@ test "a mistake is reported with its line and its token" {
     (":", 1, ":", :bad_label),
     (".zeros -1", 1, "-1", :bad_number),
     ("jump far .zeros 0x8000000 far:", 1, "far", :out_of_reach),
+    (".zeros 0x7ffffff back: jump back", 1, "back", :out_of_reach),
     (".zeros 0x8000001\nnop", 2, "nop", :too_large),
   )
 
