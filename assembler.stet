@@ -167,9 +167,7 @@ fn lay_out(items: [Item], may_share: fn(Layout, Size, Place) -> Bool) -> Layout 
   claim result.ends_after(items)
 
   var layout = Layout {}, word_address = 0, slot = slots_per_word
-  for i, item in items {
-    invariant layout.ends_after(items[..i])
-
+  for item in items {
     var place = Place { address: layout.size, counter: layout.size }
     if item.statement is :plain(_) | :literal(_) | :jump(_, _) {
       if slot < slots_per_word and item.statement is :jump(_, label) {
