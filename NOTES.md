@@ -2,7 +2,6 @@
 
 ## Open questions
 SPEC.md doesn't settle these, so each stays as it was built.
-- Should a lone carriage return end a comment? It separates tokens, but doesn't end a line, so code between it and the next line feed is silently part of the comment. The assembler could end the line there, or refuse the text.
 - Should `StackShape { registers: 3 }` work? The default margin of 2 is over half, so a loop that tries each number of registers panics at 3. A default of 1, or a margin that's capped at half, would avoid that. The first changes the default design's stalls, and the second could run a design that wasn't asked for.
 - Should `assemble` have a real limit by default? Without `max_words`, `.zeros 0xffffffff` asks for 16 GB, and the caller panics if there isn't that much. A limit would refuse large programs until their callers raised it.
 - Should `next_op()` return none after a `halt`? It returns the operation in the next slot, which will never run. An optional would change every caller.
@@ -15,12 +14,14 @@ SPEC.md doesn't settle these, so each stays as it was built.
 5. The stalls and the deepest stack that I'm told are exactly what happened.
 6. No words can crash my program or give a made-up answer. A bad address, or a stack that runs out of entries or passes the depth that I allow, is reported as a fault.
 7. Spilled entries share the bus with my program, but have no address that it can name. Its memory changes only by a `store`, and only at that address.
+8. Which line endings my source uses never changes its words, its error or the line that the error names, so long as its lines are the same.
 
 ## Other rules
 - A `store` to the word that's running doesn't change its remaining slots, but does change a literal that hasn't been read yet.
 - If an operation has a problem with both stacks, the fault names the data stack.
 - An operation may stall before it faults, and those stalls are counted.
 - A fault's `address` is that of the last word that was fetched. With no words at all it's 0, and the fault's text says that memory has none.
+- The assembler skips a byte order mark at the start of the source, and nowhere else.
 - The assembler starts a new word after `fetch`, `exit` and `halt`, as it does after a jump.
 - The assembler refuses a jump whose label is outside the counter's page of 2^27 words, and doesn't replace it with `to_return exit`. So a jump in a page's last word can't go back into that page.
 - The assembler judges a forward jump's reach as if each jump before its label had a new word. So the words aren't always the fewest possible, and `max_words` and that page apply to the ones that it makes.

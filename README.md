@@ -79,7 +79,7 @@ Each operation takes one cycle, and the bus carries one word in a cycle. It goes
 In 1 and 3, the data stack goes before the return stack. An address outside memory, an underflow and an overflow are faults. A cycle that faults changes nothing, and isn't counted.
 
 ## Assembly
-Tokens are separated by spaces or lines, and `;` starts a comment. A line ends with LF or CR LF.
+Tokens are separated by spaces or lines, and `;` starts a comment. A line ends with LF, with CR LF, or with a CR that no LF follows, and with nothing else. One source may mix them, and each ends a comment and counts toward the line that an error names.
 
 | Write | For |
 |-|-|
@@ -108,6 +108,6 @@ The claims compare the machine with two definitions that are never compiled. pro
 
 `assemble` always ends, and never returns more than `max_words`, or more words than a machine can hold.
 
-The two definitions were written from this page, and no proof can show that they match it. They also take each operation's opcode from the code. So tests run hand-packed examples, and compare generated programs, cycle by cycle, with a separate plain model (tests/model.tests). The rest of the assembler is only tested: which words it makes, which text it refuses, and that it doesn't panic. tests/reading_back.tests reads generated programs back from their words. The text of each error and the defaults of a `StackShape` are only tested too.
+The two definitions were written from this page, and no proof can show that they match it. They also take each operation's opcode from the code. So tests run hand-packed examples, and compare generated programs, cycle by cycle, with a separate plain model (tests/model.tests). The rest of the assembler is only tested: which words it makes, which text it refuses, and that it doesn't panic. tests/reading_back.tests reads generated programs back from their words, and tests/line_endings.tests assembles generated lines with mixed endings. The text of each error and the defaults of a `StackShape` are only tested too.
 
 A `StackShape` outside its limits, or a memory of 2^32 words or more, is checked at run time and panics.

@@ -71,10 +71,15 @@ pub fn assemble(source: Str, max_words: u32) -> List<u32> fails AssemblyError {
 }
 
 fn tokens_of(source: Str) -> List<Token> {
-  var tokens = List<Token>()
-  for index, line in source.lines() {
-    (code, _) = line.cut(';')
-    for text in code.words() { tokens.push(Token { text, line: index + 1 }) }
+  var tokens = List<Token>(), line = 0
+
+  // `lines` splits at LF and CR LF, so any CR that's left ends a line by itself.
+  for part in source.lines() {
+    for content in part.split('\r') {
+      line += 1
+      (code, _) = content.cut(';')
+      for text in code.words() { tokens.push(Token { text, line }) }
+    }
   }
 
   tokens
