@@ -249,3 +249,26 @@ test "a machine can be paused after any cycle, even in a stall" {
   machine.run_for(100)
   expect machine.report() == run(words, 100, config)
 }
+
+test "a machine that has halted has no next operation" {
+  words = [u32(0x1580_0000)]  // This is `halt`, and then `add`.
+  var machine = Machine(words), told: List<Op?> = [machine.next_op()]
+  for _ in 0..3 {
+    _ = machine.step()
+    told.push(machine.next_op())
+  }
+
+  expect told == [:fetch, :halt, none, none]
+
+  var unwatched = Machine(words)
+  unwatched.run_for(10)
+  last: Op? = unwatched.next_op()
+  expect last is none
+}
+
+test "after a fault, the next operation is still the one that faulted" {
+  var machine = Machine(assemble("add halt", max_words: 100))
+  _ = machine.step()
+  expect machine.step() fails Fault { problem: :underflow(:data_stack), op: :add, .. }
+  expect not machine.is_halted and machine.next_op() == :add
+}
