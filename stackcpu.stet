@@ -200,6 +200,11 @@ pub fn Machine.step(edit self) -> Cycle? fails Fault {
   claim if fails { before.has_problem() }
   claim if succeeds { (result is none) == before.is_halted }
 
+  // `next_op` names what this cycle runs, stalls on or faults on, and nothing if there's no cycle.
+  claim if fails fault { before.next_op() == fault.op }
+  claim if succeeds and result is some(:ran(op, _) | :stalled(op, _)) { before.next_op() == op }
+  claim if succeeds and result is none { every op: Op { before.next_op() != op } }
+
   // An operation does just what it would with no registers, and faults only where it would there.
   claim if fails fault { before.as_program().fault() == fault }
   claim if succeeds and result is some(:ran(_, _)) {

@@ -21,6 +21,7 @@ fn compare(words: [u32], config: Config, max_cycles: Size) -> List<Outcome> {
     outcome = real_outcome(edit machine)
     expect outcome == model_outcome(edit model)
     expect machine.report() == model.report() and machine.counter == model.counter
+    expect machine.next_op() == model.next_op()
     outcomes.push(outcome)
     if outcome is :fault(_) { break }
   }

@@ -97,10 +97,18 @@ fn signed(value: Int) -> Int {
   if value < 1 << 31 { value } else { value - words_wrap_at }
 }
 
+fn Model.opcode(self) -> Int {
+  if @bits.size < 5 { 0 } else { number_of(@bits[..5]) }
+}
+
+pub fn Model.next_op(self) -> Op? {
+  if @is_halted { return none }
+  some(Op.from_name(effect_words[2 * @opcode()]) else panic("the model has a wrong name"))
+}
+
 pub fn Model.step(edit self) -> Cycle fails Problem {
-  opcode = if @bits.size < 5 { 0 } else { number_of(@bits[..5]) }
-  op = Op.from_name(effect_words[2 * opcode]) else panic("the model has a wrong name")
-  effect = effect_words[2 * opcode + 1].bytes.map(digit => Int(digit - '0'))
+  op = @next_op() else panic("the model has halted")
+  effect = effect_words[2 * @opcode() + 1].bytes.map(digit => Int(digit - '0'))
 
   forced = @values.stall(effect[0], effect[1]) else @returns.stall(effect[2], effect[3])
   if forced is some(transfer) {
