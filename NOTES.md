@@ -4,7 +4,6 @@
 SPEC.md doesn't settle these, so each stays as it was built.
 - Should `StackShape { registers: 3 }` work? The default margin of 2 is over half, so a loop that tries each number of registers panics at 3. A default of 1, or a margin that's capped at half, would avoid that. The first changes the default design's stalls, and the second could run a design that wasn't asked for.
 - Should `assemble` have a real limit by default? Without `max_words`, `.zeros 0xffffffff` asks for 16 GB, and the caller panics if there isn't that much. A limit would refuse large programs until their callers raised it.
-- Should `next_op()` return none after a `halt`? It returns the operation in the next slot, which will never run. An optional would change every caller.
 
 ## Rules that must always hold
 1. Spilling never changes what my program pops, however few registers there are and whenever the background hardware runs.
@@ -15,6 +14,7 @@ SPEC.md doesn't settle these, so each stays as it was built.
 6. No words can crash my program or give a made-up answer. A bad address, or a stack that runs out of entries or passes the depth that I allow, is reported as a fault.
 7. Spilled entries share the bus with my program, but have no address that it can name. Its memory changes only by a `store`, and only at that address.
 8. Which line endings my source uses never changes its words, its error or the line that the error names, so long as its lines are the same.
+9. The next operation that I'm told of is the one that the next cycle runs, stalls on or faults on. If there's no next cycle, I'm told of none.
 
 ## Other rules
 - A `store` to the word that's running doesn't change its remaining slots, but does change a literal that hasn't been read yet.

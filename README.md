@@ -25,7 +25,7 @@ fn main() {
 | `run(words, max_cycles, config)` | Runs to a `halt`, and returns a `Report`: the data stack as `results`, `counts`, `deepest_data` and `deepest_return`. It fails with a `Fault` or `OutOfCycles`. |
 | `Machine(words, config)` | Makes a machine that you drive yourself. Read its `memory`, `counter`, `is_halted` and `report()` at any time, even after a fault. |
 | `machine.step()` | Runs one cycle, and says what ran or stalled and which entry was moved. It returns none after a `halt`. |
-| `machine.next_op()` | Returns the operation that the next cycle will try to run. Check `is_halted` first, since there's no such cycle after a `halt`. |
+| `machine.next_op()` | Returns the operation that the next cycle will run, stall on or fault on. It returns none exactly when the machine has halted, so after a fault it's still the operation that faulted. |
 | `machine.run_for(cycles)` | Runs up to that many cycles, at full speed. |
 | `assemble(source, max_words)` | Packs text into words, or fails with an `AssemblyError` that names the line. `max_words` may be left out, but set it for text that you don't trust, since one `.zeros` can ask for gigabytes. `stet check` warns a server that leaves it out. |
 
@@ -101,6 +101,7 @@ The claims compare the machine with two definitions that are never compiled. pro
 - The background hardware never spills or fills past the opposite margin, so it doesn't undo its own work.
 - Each of the four counts is exact, `cycles()` goes up by one in each cycle, and each deepest figure is the greatest depth that its stack has had after a cycle.
 - A bad address, an underflow or an overflow is always a fault, and nothing else is. The fault names the right problem and operation, and the last word that was fetched if there was one. It changes nothing.
+- `next_op` names the operation that the next `step` runs, stalls on or faults on, and returns none exactly when the machine has halted.
 - `run_for` goes through the same cycles as calls of `step`, and meets the same fault. `run` returns the report of those cycles if the program halts within `max_cycles`, its fault if it meets one by then, and otherwise `OutOfCycles`.
 - The results or the fault that `run` reports are those of the program with no registers. So two designs with the same `max_depth`s that both halt give the same results and the same deepest figures.
 - If a program halts after n operations and fetches, `run` doesn't fail when `max_cycles` is 4n or more.

@@ -157,9 +157,16 @@ pub fn Machine.report(self) -> Report {
   }
 }
 
-// Returns the operation that the next cycle will try to run. After a halt, it's one that never
-// runs.
-pub fn Machine.next_op(self) -> Op {
+// Returns the operation that the next cycle will run, stall on or fault on, or none if the machine
+// has halted.
+pub fn Machine.next_op(self) -> Op? {
+  claim (result is none) == @is_halted
+
+  if @is_halted { none } else { @queued_op() }
+}
+
+// The operation in the next slot. After a halt, it's one that never runs.
+fn Machine.queued_op(self) -> Op {
   claim result == if @slot < slots_per_word { isa.op_at(@word, @slot) } else { :fetch }
 
   isa.op_at(@queue, 0)
@@ -203,7 +210,7 @@ pub fn Machine.step(edit self) -> Cycle? fails Fault {
   // `next_op` names what this cycle runs, stalls on or faults on, and nothing if there's no cycle.
   claim if fails fault { before.next_op() == fault.op }
   claim if succeeds and result is some(:ran(op, _) | :stalled(op, _)) { before.next_op() == op }
-  claim if succeeds and result is none { every op: Op { before.next_op() != op } }
+  claim if succeeds and result is none { before.next_op() is none }
 
   // An operation does just what it would with no registers, and faults only where it would there.
   claim if fails fault { before.as_program().fault() == fault }
@@ -221,11 +228,11 @@ pub fn Machine.step(edit self) -> Cycle? fails Fault {
   // Whatever is spilled or filled, no entry beneath the operation's operands changes.
   claim @data_stack.agrees_with(
     before.data_stack,
-    before.data_stack.depth - before.next_op().data_in,
+    before.data_stack.depth - before.queued_op().data_in,
   )
   claim @return_stack.agrees_with(
     before.return_stack,
-    before.return_stack.depth - before.next_op().return_in,
+    before.return_stack.depth - before.queued_op().return_in,
   )
 
   // Only a store changes memory, and only at its address.
@@ -291,7 +298,7 @@ inline fn Machine.dispatch(edit self) -> Cycle {
   claim if succeeds { before.cycle() == result and @as_chip() == before.next() }
   claim if succeeds { @is_halted == (result is :ran(:halt, _)) }
 
-  match @next_op() {
+  match @queued_op() {
     :fetch => @cycle(:fetch)
     :nop => @cycle(:nop)
     :halt => @cycle(:halt)
@@ -330,11 +337,11 @@ inline fn Machine.dispatch(edit self) -> Cycle {
 fn Machine.plain_dispatch(edit self) -> Cycle {
   proved require not @is_halted
 
-  @cycle(@next_op())
+  @cycle(@queued_op())
 }
 
 inline fn Machine.cycle(edit self, op: Op) -> Cycle {
-  proved require op == @next_op() and not @is_halted
+  proved require op == @queued_op() and not @is_halted
   spec before = (old self).as_chip()
   claim if fails fault { before.fault() == fault and identical(self, old self) }
   claim if succeeds { before.cycle() == result }
@@ -371,7 +378,7 @@ inline fn Machine.background_transfer(self) -> Transfer? {
 
 // Returns the transfer that op has to wait for, if there is one. The data stack goes first.
 inline fn Machine.forced_transfer(self, op: Op) -> Transfer? {
-  proved require op == @next_op() and not @is_halted
+  proved require op == @queued_op() and not @is_halted
   claim if succeeds { result == @as_chip().forced_transfer() }
   claim if fails fault {
     @as_chip().forced_transfer() is none and @as_program().fault() == fault
@@ -406,7 +413,7 @@ inline fn Machine.make(edit self, transfer: Transfer) {
 
 // Runs an operation whose operands are in the registers, and whose results will fit there.
 inline fn Machine.execute(edit self, op: Op) {
-  proved require op == @next_op()
+  proved require op == @queued_op()
   proved require @data_stack.obstacle(op.data_in, op.data_out) is none
   proved require @return_stack.obstacle(op.return_in, op.return_out) is none
   proved require not @is_halted
@@ -527,14 +534,14 @@ fn Machine.check_address(self, address: u32) {
 }
 
 fn Machine.fault(self, problem: Problem) -> Fault {
-  Fault { problem, op: @next_op(), address: @word_address }
+  Fault { problem, op: @queued_op(), address: @word_address }
 }
 
 // The claims above are written in terms of these definitions, which are never compiled.
 
 // The machine as its program sees it, with no registers.
 internal spec fn Machine.as_program(self) -> Program {
-  claim result.op() == @next_op() by { cases @slot }
+  claim result.op() == @queued_op() by { cases @slot }
   claim if @slot < slots_per_word {
     result.jump_target() == isa.jump_target(@word, @slot, @counter)
   } by {
@@ -598,7 +605,7 @@ spec fn Machine.operand(self, n: Int) -> u32 { @data_stack.entry(@data_stack.dep
 
 // Whether the next operation would take a stack past one of its ends, or reach outside memory.
 spec fn Machine.has_problem(self) -> Bool {
-  op = @next_op()
+  op = @queued_op()
   not @data_stack.allows(op.data_in, op.data_out)
     or not @return_stack.allows(op.return_in, op.return_out)
     or (op is :fetch | :literal and @counter >= @memory.size)
@@ -609,7 +616,7 @@ spec fn Machine.has_problem(self) -> Bool {
 spec fn Machine.transfers_needed(self) -> Int {
   claim 0 <= result <= 3
 
-  op = @next_op()
+  op = @queued_op()
   @data_stack.moves_needed(op.data_in, op.data_out)
     + @return_stack.moves_needed(op.return_in, op.return_out)
 }

@@ -262,8 +262,7 @@ test "a machine that has halted has no next operation" {
 
   var unwatched = Machine(words)
   unwatched.run_for(10)
-  last: Op? = unwatched.next_op()
-  expect last is none
+  expect unwatched.next_op() is none
 }
 
 test "after a fault, the next operation is still the one that faulted" {
