@@ -1,9 +1,7 @@
 # Notes
 
 ## Open questions
-SPEC.md doesn't settle these, so each stays as it was built.
-- Should `StackShape { registers: 3 }` work? The default margin of 2 is over half, so a loop that tries each number of registers panics at 3. A default of 1, or a margin that's capped at half, would avoid that. The first changes the default design's stalls, and the second could run a design that wasn't asked for.
-- Should `assemble` have a real limit by default? Without `max_words`, `.zeros 0xffffffff` asks for 16 GB, and the caller panics if there isn't that much. A limit would refuse large programs until their callers raised it.
+There are none.
 
 ## Rules that must always hold
 1. Spilling never changes what my program pops, however few registers there are and whenever the background hardware runs.

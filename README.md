@@ -27,14 +27,14 @@ fn main() {
 | `machine.step()` | Runs one cycle, and says what ran or stalled and which entry was moved. It returns none after a `halt`. |
 | `machine.next_op()` | Returns the operation that the next cycle will run, stall on or fault on. It returns none exactly when the machine has halted, so after a fault it's still the operation that faulted. |
 | `machine.run_for(cycles)` | Runs up to that many cycles, at full speed. |
-| `assemble(source, max_words)` | Packs text into words, or fails with an `AssemblyError` that names the line. `max_words` may be left out, but set it for text that you don't trust, since one `.zeros` can ask for gigabytes. `stet check` warns a server that leaves it out. |
+| `assemble(source, max_words)` | Packs text into words, or fails with an `AssemblyError` that names the line. Without `max_words` it has no limit of its own, so set that for text that you don't trust, since one `.zeros` can ask for gigabytes. `stet check` warns a server that leaves it out. |
 
 `config` may be left out. It has a `StackShape` for `data_stack` and another for `return_stack`:
 
 | Field | Default | Meaning |
 |-|-|-|
 | `registers` | 8 | How many entries fit on the chip, from 3 to 64. |
-| `margin` | 2 | The background hardware spills when fewer registers than this are free, and fills when fewer are in use. 0 turns it off. It can be at most half of `registers`, so 3 registers need a margin of 0 or 1. |
+| `margin` | 2 | The background hardware spills when fewer registers than this are free, and fills when fewer are in use. 0 turns it off. It can be at most half of `registers`, so 3 registers need a margin of 0 or 1 to be given. No margin is changed for you, since that would make a comparison of designs unfair. |
 | `max_depth` | 1024 | How many entries the stack may have in all. One more is a fault. |
 
 **A margin can add stalls as well as save them.** The background hardware doesn't look ahead, so it may spill an entry that's about to be needed, or fill a register that's about to be pushed into. With 4 data registers, `7 0 8 0 nop nop store store halt` has no stalls at margin 0. At margin 2 the `nop`s spill two entries, and the second `store` stalls twice to get them back. So try your own programs at each margin, including 0.
