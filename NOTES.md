@@ -4,21 +4,32 @@
 There are none.
 
 ## Rules that must always hold
-1. Spilling never changes what my program pops, however few registers there are and whenever the background hardware runs.
-2. The bus carries at most one word in a cycle, and background work only gets it in a cycle whose operation doesn't use it. So a fetch, literal, load or store whose registers are ready runs at once. What the background hardware moved earlier can still leave the registers unready, and then rule 3 applies.
+1. Spilling never changes what my program pops, however few registers there are and whenever the background hardware runs. The one exception is that stalls can move the place in my program where an event between cycles lands, and so where a request is taken.
+2. The bus carries at most one word in a cycle, and background work only gets it in a cycle whose operation doesn't use it. So a fetch, literal, load or store whose registers are ready runs at once, unless an interrupt takes the fetch's place. What the background hardware moved earlier can still leave the registers unready, and then rule 3 applies.
 3. My program stalls only when a stack's registers have no room for its next operation's result, or hold fewer entries than it needs, and a stall always ends. That's what SPEC.md means by a "full or empty stack", so `add` stalls with one entry in the registers and the other in memory.
 4. A short jump replaces only the address bits that fit in its word. It keeps the other bits of the program counter, which by then points past the jump's word and any literals that the word has used.
 5. The stalls and the deepest stack that I'm told are exactly what happened.
 6. No words can crash my program or give a made-up answer. A bad address, or a stack that runs out of entries or passes the depth that I allow, is reported as a fault.
-7. Spilled entries share the bus with my program, but have no address that it can name. Its memory changes only by a `store`, and only at that address.
+7. Spilled entries share the bus with my program, but have no address that it can name. Its memory changes only by a `store` or by my own write, and only at that address.
 8. Which line endings my source uses never changes its words, its error or the line that the error names, so long as its lines are the same.
-9. The next operation that I'm told of is the one that the next cycle runs, stalls on or faults on. If there's no next cycle, I'm told of none.
+9. The next operation that I'm told of is the one that the next cycle runs, stalls on or faults on, unless I write or raise first. If there's no next cycle, I'm told of none.
+10. If my handlers leave both stacks as they found them, return, and store nowhere that my program reads, then every run that halts gives the same results, whenever I raise lines.
+11. Each raise that isn't refused is taken once, missed or still waiting.
+12. A request that stays the most urgent one due waits at most 25 more cycles.
+13. A write or a raise takes no cycle and no bus, and one that's refused changes nothing.
+14. A design with no lines pays nothing for interrupts, in cycles or in speed.
 
 ## Other rules
-- A `store` to the word that's running doesn't change its remaining slots, but does change a literal that hasn't been read yet.
+- A `store` or a write to the word that's running doesn't change its remaining slots, but does change a literal that hasn't been read yet.
 - If an operation has a problem with both stacks, the fault names the data stack.
 - An operation may stall before it faults, and those stalls are counted.
-- A fault's `address` is that of the last word that was fetched. With no words at all it's 0, and the fault's text says that memory has none.
+- A fault's `address` is that of the last word that was fetched. If none was, it's 0 and `has_fetched` is false. The fault's text then says that memory has no words, or that an interrupt couldn't run before the first fetch.
+- A fault isn't final as a halt is. A write or a raise after one is accepted, and the next cycle is decided afresh, so an interrupt can take the place of a fetch that faulted.
+- A write or a raise is accepted after a halt too. No more cycles pass, so no wait grows.
+- A missed raise has no wait of its own, and doesn't restart that of the request that's waiting.
+- If a raise could be refused for several reasons, the error names a missing line first, then the handler, then the mask.
+- Only an `exit` ends a handler. One that drops its return address and jumps away holds off its own line and the less urgent ones until a later `exit` leaves the return stack shallow enough.
+- A label at the very end of the source has the address just past the last word.
 - The assembler skips a byte order mark at the start of the source, and nowhere else.
 - The assembler starts a new word after `fetch`, `exit` and `halt`, as it does after a jump.
 - The assembler refuses a jump whose label is outside the counter's page of 2^27 words, and doesn't replace it with `to_return exit`. So a jump in a page's last word can't go back into that page.
