@@ -28,6 +28,7 @@ fn main() {
 | `machine.next_op()` | Returns the operation that the next cycle will run, stall on or fault on. It returns none exactly when the machine has halted, so after a fault it's still the operation that faulted. |
 | `machine.run_for(cycles)` | Runs up to that many cycles, at full speed. |
 | `assemble(source, max_words)` | Packs text into words, or fails with an `AssemblyError` that names the line. Without `max_words` it has no limit of its own, so set that for text that you don't trust, since one `.zeros` can ask for gigabytes. `stet check` warns a server that leaves it out. |
+| `assemble_with_labels(source, max_words)` | Does the same, and returns an `Assembly`: the `words`, and `labels`, a map from each label's name to its address. |
 
 `config` may be left out. It has a `StackShape` for `data_stack` and another for `return_stack`:
 

@@ -45,8 +45,15 @@ type Statement = label | plain(Op) | literal(Value) | jump(Op, Size) | data(Valu
 // `token` is the last token of the statement.
 type Item { statement: Statement, token: Token }
 
-pub fn assemble(source: Str, max_words: u32) -> List<u32> fails AssemblyError {
-  claim if succeeds { result.size <= max_words }
+// `addresses` has one for each number in `labels`.
+pub type Output { pub words: List<u32>, labels: Map<Text, Size>, addresses: List<Int> }
+
+pub fn Output.label_addresses(self) -> Map<Text, u32> {
+  Map.of_pairs(@labels.map((name, label) => (name, u32(@addresses[label]))))
+}
+
+pub fn assemble(source: Str, max_words: u32) -> Output fails AssemblyError {
+  claim if succeeds { result.words.size <= max_words }
   claim terminates
 
   tokens = tokens_of(source)
@@ -67,7 +74,8 @@ pub fn assemble(source: Str, max_words: u32) -> List<u32> fails AssemblyError {
     if end > max_words { fail item.token.error(:too_large) }
   }
 
-  encode(items, layout)
+  words = encode(items, layout)
+  Output { words, labels, addresses: layout.labels }
 }
 
 fn tokens_of(source: Str) -> List<Token> {

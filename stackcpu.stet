@@ -108,7 +108,24 @@ pub fn assemble(source: Str, max_words: Size = system.default_decode_limit) -> L
   claim if succeeds { result.size <= max_words and result.size <= u32.max_value() }
   claim terminates
 
-  assembler.assemble(source, u32(min(max_words, u32.max_value())))
+  assembler.assemble(source, u32(min(max_words, u32.max_value()))).words
+}
+
+// A program's words, and the address of each of its labels, by its name with no colon.
+pub data Assembly { words: List<u32>, labels: Map<Text, u32> }
+
+// Does what `assemble` does, and also says where each label is.
+pub fn assemble_with_labels(source: Str, max_words: Size = system.default_decode_limit) -> Assembly
+    fails AssemblyError {
+  claim if succeeds {
+    result.words.size <= max_words and result.words.size <= u32.max_value()
+  }
+
+  claim terminates
+
+  output = assembler.assemble(source, u32(min(max_words, u32.max_value())))
+  labels = output.label_addresses()
+  Assembly { words: output.words, labels }
 }
 
 // Runs a program until it halts. To trace it, resume it or read its memory, use a Machine.

@@ -17,6 +17,20 @@ test "data, zeros and labels start a new word" {
   expect words == [1 << 27, 1 << 27, 1, 0, 0, 0xffff_ffff, 8, 1 << 27]
 }
 
+test "it tells each label's address, even one that's shared or past the last word" {
+  source = "start: 1 2 fetch add halt tick: again: 9 drop exit port: .zeros 3 end:"
+  assembly = stackcpu.assemble_with_labels(source, max_words: 9)
+  expect assembly.words == assemble(source)
+  expect assembly.labels
+    == Map.of_pairs([("start", u32(0)), ("tick", 4), ("again", 4), ("port", 6), ("end", 9)])
+
+  expect stackcpu.assemble_with_labels("halt", max_words: 9).labels.is_empty()
+  expect stackcpu.assemble_with_labels(source, max_words: 8) fails AssemblyError {
+    mistake: :too_large,
+    ..,
+  }
+}
+
 test "nothing is packed after a fetch, an exit or a halt" {
   (name, opcode) = each(("fetch", 0), ("halt", 2), ("exit", 3))
   expect assemble("nop {name} nop") == [u32(1 << 27 | opcode << 22), 1 << 27]

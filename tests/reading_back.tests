@@ -117,6 +117,10 @@ test "the words say just what the source does" (seed: Int) {
   reader.end_word()
   expect reader.counter == reader.words.size
   for (label, address) in reader.references { expect address == reader.labels[label] }
+
+  assembly = stackcpu.assemble_with_labels(source_of(program), max_words: 20_000)
+  expect assembly.words == reader.words and assembly.labels.size == label_count
+  for label, address in reader.labels { expect assembly.labels["l{label}"] == address }
 }
 
 test "max_words refuses just the programs that are longer" (seed: Int) {
