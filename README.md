@@ -27,6 +27,7 @@ fn main() {
 | `machine.step()` | Runs one cycle, and says what ran or stalled and which entry was moved. It returns none after a `halt`. |
 | `machine.next_op()` | Returns the operation that the next cycle will run, stall on or fault on. It returns none exactly when the machine has halted, so after a fault it's still the operation that faulted. |
 | `machine.run_for(cycles)` | Runs up to that many cycles, at full speed. |
+| `machine.write(address, value)` | Writes a word of memory between cycles, with no cycle and no bus. It fails with a `Refusal` if the address is outside memory, and then changes nothing. |
 | `assemble(source, max_words)` | Packs text into words, or fails with an `AssemblyError` that names the line. Without `max_words` it has no limit of its own, so set that for text that you don't trust, since one `.zeros` can ask for gigabytes. `stet check` warns a server that leaves it out. |
 | `assemble_with_labels(source, max_words)` | Does the same, and returns an `Assembly`: the `words`, and `labels`, a map from each label's name to its address. |
 

@@ -65,6 +65,17 @@ OutOfCycles is Shown {
   }
 }
 
+// Why something that the caller did between cycles was refused.
+pub type Refusal = write_outside_memory(Int)
+
+Refusal is Shown {
+  fn text(self) -> Text {
+    match self {
+      :write_outside_memory(address) => "can't write: address {address} is outside memory"
+    }
+  }
+}
+
 // Each cycle is counted as one of a fetch, another operation or a stall.
 pub data Counts {
   fetches: Int = 0,
@@ -172,6 +183,24 @@ pub fn Machine.report(self) -> Report {
     deepest_data: @data_stack.deepest,
     deepest_return: @return_stack.deepest,
   }
+}
+
+// Writes a word of memory between cycles, with no cycle and no bus. Like a `store`, it doesn't
+// change the slots of the word that's running, but does change a literal that hasn't been read yet.
+pub fn Machine.write(edit self, address: Int, value: u32) fails Refusal {
+  spec before = old self
+
+  claim never panics
+  claim succeeds == (0 <= address < before.memory.size)
+  claim if fails refusal {
+    refusal == :write_outside_memory(address) and identical(self, before)
+  }
+
+  claim if succeeds { @memory == before.memory.with_item_at(address, value) }
+  claim identical(self, Machine { ..before, memory: @memory })
+
+  if not 0 <= address < @memory.size { fail :write_outside_memory(address) }
+  @memory[address] = value
 }
 
 // Returns the operation that the next cycle will run, stall on or fault on, or none if the machine
