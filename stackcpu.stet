@@ -10,6 +10,7 @@ import system
 import ./assembler
 import ./chip { Chip, Tally }
 import ./isa { slots_per_word }
+import ./line as lines { Line, max_lines }
 import ./program { Program }
 import ./stack { Stack }
 
@@ -22,8 +23,20 @@ pub type StackShape = stack.StackShape
 pub type Move = stack.Move
 pub type AssemblyError = assembler.AssemblyError
 pub type Mistake = assembler.Mistake
+pub type LineNumber = lines.LineNumber
+pub type LineReport = lines.LineReport
 
-pub data Config { data_stack: StackShape = StackShape {}, return_stack: StackShape = StackShape {} }
+// The address of each interrupt line's handler, starting with line 0, which is the most urgent.
+pub type Handlers = List<u32> where it.size <= max_lines, "a design can have at most 8 lines"
+
+pub data Config {
+  data_stack: StackShape = StackShape {},
+  return_stack: StackShape = StackShape {},
+  handlers: Handlers = [],
+
+  // Line n is enabled while bit n of this word is 1. With no address, every line is enabled.
+  mask_address: u32? = none,
+}
 
 pub type StackName = data_stack | return_stack
 
@@ -66,12 +79,21 @@ OutOfCycles is Shown {
 }
 
 // Why something that the caller did between cycles was refused.
-pub type Refusal = write_outside_memory(Int)
+pub type Refusal =
+  | write_outside_memory(Int)
+  | no_such_line(Int)
+  | handler_outside_memory(u32)
+  | mask_outside_memory(u32)
 
 Refusal is Shown {
   fn text(self) -> Text {
     match self {
       :write_outside_memory(address) => "can't write: address {address} is outside memory"
+      :no_such_line(line) => "can't raise line {line}: the design doesn't have it"
+      :handler_outside_memory(address) =>
+        "can't raise the line: its handler's address, {address}, is outside memory"
+      :mask_outside_memory(address) =>
+        "can't raise the line: the mask's address, {address}, is outside memory"
     }
   }
 }
@@ -91,6 +113,7 @@ pub data Report {
   counts: Counts,
   deepest_data: Size,
   deepest_return: Size,
+  lines: List<LineReport> = [],  // One for each of the design's handlers.
 }
 
 pub type Machine {
@@ -104,6 +127,8 @@ pub type Machine {
   queue: u32 = 0,  // The opcodes from that slot on, at the top. Zeros follow them, and so a fetch.
   data_stack: Stack,
   return_stack: Stack,
+  lines: List<Line>,
+  mask_address: u32?,
 }
   claim @memory.size <= u32.max_value()
 
@@ -139,7 +164,8 @@ pub fn assemble_with_labels(source: Str, max_words: Size = system.default_decode
   Assembly { words: output.words, labels }
 }
 
-// Runs a program until it halts. To trace it, resume it or read its memory, use a Machine.
+// Runs a program until it halts, and raises no lines. To trace it, resume it, interrupt it or read
+// its memory, use a Machine.
 pub fn run(take words: List<u32>, max_cycles: Size, config: Config = Config {}) -> Report
     fails Fault | OutOfCycles {
   spec start = Chip.start(old words, config)
@@ -170,6 +196,8 @@ pub fn Machine.new(take words: List<u32>, config: Config = Config {}) -> Machine
     memory: words,
     data_stack: Stack(config.data_stack),
     return_stack: Stack(config.return_stack),
+    lines: config.handlers.map(handler => Line(handler)),
+    mask_address: config.mask_address,
   }
 }
 
@@ -182,6 +210,7 @@ pub fn Machine.report(self) -> Report {
     counts: @counts,
     deepest_data: @data_stack.deepest,
     deepest_return: @return_stack.deepest,
+    lines: @lines.map(line => line.report(@counts.cycles())),
   }
 }
 
@@ -201,6 +230,16 @@ pub fn Machine.write(edit self, address: Int, value: u32) fails Refusal {
 
   if not 0 <= address < @memory.size { fail :write_outside_memory(address) }
   @memory[address] = value
+}
+
+// Raises an interrupt line between cycles, with no cycle and no bus. Its request waits until it's
+// taken, and raising the line again meanwhile counts as a miss.
+pub fn Machine.raise(edit self, line: Int) fails Refusal {
+  if not 0 <= line < @lines.size { fail :no_such_line(line) }
+  handler = @lines[line].handler
+  if handler >= @memory.size { fail :handler_outside_memory(handler) }
+  if @mask_address is some(mask) and mask >= @memory.size { fail :mask_outside_memory(mask) }
+  @lines[line].raise(@counts.cycles())
 }
 
 // Returns the operation that the next cycle will run, stall on or fault on, or none if the machine
@@ -412,7 +451,7 @@ inline fn Machine.cycle(edit self, op: Op) -> Cycle {
 }
 
 // It would take a thousand years of running for this to overflow.
-fn count(edit total: Int) { total += 1 }
+internal fn count(edit total: Int) { total += 1 }
 
 // Returns what the background hardware would do with an idle bus. The data stack goes first.
 inline fn Machine.background_transfer(self) -> Transfer? {

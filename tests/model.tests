@@ -3,7 +3,7 @@
 // Its stacks are lists that never move an entry, and it only counts how many would be in registers.
 // So if the real machine agrees with it, spilling hasn't changed what was popped.
 import stackcpu {
-  Config, Counts, Cycle, Move, Op, Problem, Report, StackName, StackShape, Transfer,
+  Config, Counts, Cycle, LineReport, Move, Op, Problem, Report, StackName, StackShape, Transfer,
 }
 
 const words_wrap_at = 1 << 32
@@ -66,6 +66,7 @@ pub type Model {
   bits: List<Int> = [],  // What's left of the word, from the top bit down.
   values: PlainStack,
   returns: PlainStack,
+  handlers: List<u32>,
 }
 
 pub fn Model.new(words: [u32], config: Config) -> Model {
@@ -73,6 +74,7 @@ pub fn Model.new(words: [u32], config: Config) -> Model {
     memory: words,
     values: PlainStack { name: :data_stack, shape: config.data_stack },
     returns: PlainStack { name: :return_stack, shape: config.return_stack },
+    handlers: config.handlers,
   }
 }
 
@@ -82,6 +84,7 @@ pub fn Model.report(self) -> Report {
     counts: @counts,
     deepest_data: @values.deepest,
     deepest_return: @returns.deepest,
+    lines: @handlers.map(_ => LineReport {}),
   }
 }
 
