@@ -50,8 +50,8 @@ spec fn Tally.after(self, cycle: Cycle) -> Tally {
   match cycle {
     :stalled(_, _) => Tally { ..self, stalls: @stalls + 1 }
     :ran(op, transfer) => Tally {
-      fetches: @fetches + Int(op == :fetch),
-      operations: @operations + Int(op != :fetch),
+      fetches: @fetches + Int(op == :opcode(:fetch)),
+      operations: @operations + Int(op != :opcode(:fetch)),
       stalls: @stalls,
       background_transfers: @background_transfers + Int(transfer is not none),
     }
@@ -120,10 +120,13 @@ pub spec fn Chip.cycle(self) -> Cycle? {
   claim if @program.is_halted { result is none }
 
   if @program.is_halted { return none }
-  if @forced_transfer() is some(transfer) { return :stalled(@program.op(), transfer) }
+  if @forced_transfer() is some(transfer) { return :stalled(:opcode(@program.op()), transfer) }
   if @program.problem() is not none { return none }
   is_bus_idle = @program.bus_address() is none
-  :ran(@program.op(), if is_bus_idle { @after_operation().background_transfer() } else { none })
+  :ran(
+    :opcode(@program.op()),
+    if is_bus_idle { @after_operation().background_transfer() } else { none },
+  )
 }
 
 // The fault that's reported in place of the next cycle.

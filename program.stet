@@ -135,7 +135,7 @@ pub spec fn Program.problem(self) -> Problem? {
 
 pub spec fn Program.fault(self) -> Fault? {
   if @is_halted { return none }
-  Fault { problem: try @problem(), op: @op(), address: @word_address }
+  Fault { problem: try @problem(), op: :opcode(@op()), address: @word_address }
 }
 
 pub spec fn Program.has_stopped(self) -> Bool { @is_halted or @problem() is not none }

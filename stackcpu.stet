@@ -43,21 +43,33 @@ pub type StackName = data_stack | return_stack
 // The bus moved one of a stack's entries.
 pub data Transfer { stack: StackName, move: Move }
 
+// What a cycle runs: an opcode from the word, or an interrupt in place of a fetch.
+pub type Operation = opcode(Op) | interrupt(LineNumber)
+
+Operation is Shown {
+  fn text(self) -> Text {
+    match self {
+      :opcode(op) => op.name
+      :interrupt(line) => "interrupt {line}"
+    }
+  }
+}
+
 // What happened in one cycle.
 pub type Cycle =
-  | ran(Op, Transfer?)     // The background hardware may have used the idle bus.
-  | stalled(Op, Transfer)  // The operation had to wait for this transfer.
+  | ran(Operation, Transfer?)     // The background hardware may have used the idle bus.
+  | stalled(Operation, Transfer)  // The operation had to wait for this transfer.
 
 pub type Problem = bad_address(u32) | underflow(StackName) | overflow(StackName)
 
 // The operation that couldn't run, and why. `address` is that of the last word that was fetched, or
 // 0 if memory has no words.
-pub data Fault { problem: Problem, op: Op, address: u32 }
+pub data Fault { problem: Problem, op: Operation, address: u32 }
 
 Fault is Shown {
   fn text(self) -> Text {
     what = match @problem {
-      :bad_address(0) => return "{@op.name} can't run: memory has no words"
+      :bad_address(0) => return "{@op} can't run: memory has no words"
       :bad_address(address) => "address {address} is outside memory"
       :underflow(:data_stack) => "the data stack has too few entries"
       :underflow(:return_stack) => "the return stack has too few entries"
@@ -65,7 +77,7 @@ Fault is Shown {
       :overflow(:return_stack) => "the return stack would pass its max_depth"
     }
 
-    "{@op.name} can't run after word {@address} was fetched: {what}"
+    "{@op} can't run after word {@address} was fetched: {what}"
   }
 }
 
@@ -244,10 +256,10 @@ pub fn Machine.raise(edit self, line: Int) fails Refusal {
 
 // Returns the operation that the next cycle will run, stall on or fault on, or none if the machine
 // has halted.
-pub fn Machine.next_op(self) -> Op? {
+pub fn Machine.next_op(self) -> Operation? {
   claim (result is none) == @is_halted
 
-  if @is_halted { none } else { @queued_op() }
+  if @is_halted { none } else { :opcode(@queued_op()) }
 }
 
 // The operation in the next slot. After a halt, it's one that never runs.
@@ -276,7 +288,7 @@ pub fn Machine.run_for(edit self, cycles: Size) fails Fault {
     invariant start.fault_within(done) is none
 
     proof if start.after(done).cycle() is none { chip.stops_at(start, done, cycles) }
-    if @dispatch() is :ran(:halt, _) {
+    if @dispatch() is :ran(:opcode(:halt), _) {
       proof chip.stops_at(start, done + 1, cycles)
       break
     }
@@ -321,7 +333,7 @@ pub fn Machine.step(edit self) -> Cycle? fails Fault {
   )
 
   // Only a store changes memory, and only at its address.
-  claim if succeeds and result is some(:ran(:store, _)) {
+  claim if succeeds and result is some(:ran(:opcode(:store), _)) {
     @memory == before.memory.with_item_at(before.operand(0), before.operand(1))
   } else {
     @memory == before.memory
@@ -329,7 +341,7 @@ pub fn Machine.step(edit self) -> Cycle? fails Fault {
 
   // The bus carries one word at most, and an operation that needs it shares it with nothing.
   claim @entries_moved_since(before) <= 1
-  claim if succeeds and result is some(:ran(:fetch | :literal | :load | :store, _)) {
+  claim if succeeds and result is some(:ran(:opcode(:fetch | :literal | :load | :store), _)) {
     @entries_moved_since(before) == 0
   }
 
@@ -344,7 +356,7 @@ pub fn Machine.step(edit self) -> Cycle? fails Fault {
   }
 
   // A jump gets its address from below the slot that it's in, and its condition from a stack.
-  claim if succeeds and result is some(:ran(op, _)) and op.kind == :jump {
+  claim if succeeds and result is some(:ran(:opcode(op), _)) and op.kind == :jump {
     is_taken = match op {
       :jump_if_zero => before.operand(0) == 0
       :count_down => before.return_stack.entry(before.return_stack.depth - 1) != 0
@@ -362,9 +374,11 @@ pub fn Machine.step(edit self) -> Cycle? fails Fault {
   claim @counts.background_transfers
     == before.counts.background_transfers
       + if succeeds and result is some(:ran(_, _)) { @entries_moved_since(before) } else { 0 }
-  claim @counts.fetches == before.counts.fetches + Int(succeeds and result is some(:ran(:fetch, _)))
+  claim @counts.fetches
+    == before.counts.fetches + Int(succeeds and result is some(:ran(:opcode(:fetch), _)))
   claim @counts.operations
-    == before.counts.operations + Int(succeeds and result is some(:ran(op, _)) and op != :fetch)
+    == before.counts.operations
+      + Int(succeeds and result is some(:ran(op, _)) and op != :opcode(:fetch))
   claim @counts.stalls == before.counts.stalls + Int(succeeds and result is some(:stalled(_, _)))
   claim @counts.cycles() == before.counts.cycles() + Int(succeeds and result is not none)
   claim @data_stack.deepest == max(before.data_stack.deepest, @data_stack.depth)
@@ -381,7 +395,7 @@ inline fn Machine.dispatch(edit self) -> Cycle {
   claim same as Machine.plain_dispatch
   claim if fails fault { before.fault() == fault and identical(self, old self) }
   claim if succeeds { before.cycle() == result and @as_chip() == before.next() }
-  claim if succeeds { @is_halted == (result is :ran(:halt, _)) }
+  claim if succeeds { @is_halted == (result is :ran(:opcode(:halt), _)) }
 
   match @queued_op() {
     :fetch => @cycle(:fetch)
@@ -431,12 +445,12 @@ inline fn Machine.cycle(edit self, op: Op) -> Cycle {
   claim if fails fault { before.fault() == fault and identical(self, old self) }
   claim if succeeds { before.cycle() == result }
   claim if succeeds { @as_chip() == before.next() }
-  claim if succeeds { @is_halted == (result is :ran(:halt, _)) }
+  claim if succeeds { @is_halted == (result is :ran(:opcode(:halt), _)) }
 
   if @forced_transfer(op) is some(transfer) {
     @make(transfer)
     count(edit @counts.stalls)
-    return :stalled(op, transfer)
+    return :stalled(:opcode(op), transfer)
   }
 
   @execute(op)
@@ -447,7 +461,7 @@ inline fn Machine.cycle(edit self, op: Op) -> Cycle {
     count(edit @counts.background_transfers)
   }
 
-  :ran(op, background)
+  :ran(:opcode(op), background)
 }
 
 // It would take a thousand years of running for this to overflow.
@@ -619,7 +633,7 @@ fn Machine.check_address(self, address: u32) {
 }
 
 fn Machine.fault(self, problem: Problem) -> Fault {
-  Fault { problem, op: @queued_op(), address: @word_address }
+  Fault { problem, op: :opcode(@queued_op()), address: @word_address }
 }
 
 // The claims above are written in terms of these definitions, which are never compiled.

@@ -102,7 +102,7 @@ test "full registers stall a push, and empty ones stall a pop" {
   words = [word([:literal, :dup, :dup, :dup, :add, :add]), 5, word([:add, :halt])]
   var machine = Machine(words, Config { data_stack: no_background })
   expect cycles_of(edit machine).filter(cycle => cycle is :stalled(_, _))
-    == [:stalled(:dup, data_spill), :stalled(:add, data_fill)]
+    == [:stalled(:opcode(:dup), data_spill), :stalled(:opcode(:add), data_fill)]
 
   report = machine.report()
   expect report.results == [20] and report.counts.stalls == 2 and report.deepest_data == 4
@@ -112,16 +112,16 @@ test "idle cycles spill and fill ahead of need" {
   words = [word([:literal, :dup, :dup, :dup, :drop, :drop]), 5, word([:drop, :halt])]
   var machine = Machine(words, Config { data_stack: eager })
   expect cycles_of(edit machine) == [
-    :ran(:fetch, none),
-    :ran(:literal, none),
-    :ran(:dup, none),
-    :ran(:dup, data_spill),
-    :ran(:dup, data_spill),
-    :ran(:drop, none),
-    :ran(:drop, data_fill),
-    :ran(:fetch, none),
-    :ran(:drop, data_fill),
-    :ran(:halt, none),
+    :ran(:opcode(:fetch), none),
+    :ran(:opcode(:literal), none),
+    :ran(:opcode(:dup), none),
+    :ran(:opcode(:dup), data_spill),
+    :ran(:opcode(:dup), data_spill),
+    :ran(:opcode(:drop), none),
+    :ran(:opcode(:drop), data_fill),
+    :ran(:opcode(:fetch), none),
+    :ran(:opcode(:drop), data_fill),
+    :ran(:opcode(:halt), none),
   ]
 
   expect machine.counts == Counts { fetches: 2, operations: 8, background_transfers: 4 }
@@ -131,13 +131,13 @@ test "a waiting spill gives way to fetches and memory operations, until a push h
   words = [word([:literal; 3]), 0, 0, 0, word([:load, :literal, :store, :halt]), 1]
   var machine = Machine(words, Config { data_stack: eager })
   expect cycles_of(edit machine)[3..] == [
-    :ran(:literal, none),  // The registers are full from here on.
-    :ran(:fetch, none),
-    :ran(:load, none),
-    :stalled(:literal, data_spill),
-    :ran(:literal, none),
-    :ran(:store, none),
-    :ran(:halt, none),
+    :ran(:opcode(:literal), none),  // The registers are full from here on.
+    :ran(:opcode(:fetch), none),
+    :ran(:opcode(:load), none),
+    :stalled(:opcode(:literal), data_spill),
+    :ran(:opcode(:literal), none),
+    :ran(:opcode(:store), none),
+    :ran(:opcode(:halt), none),
   ]
 }
 
@@ -152,21 +152,21 @@ test "a margin can spill entries that a store then has to wait for" {
   source = "7 0 8 0 nop nop store store halt"
   expect transfers_in(source, margin: 0) == []
   expect transfers_in(source, margin: 2) == [
-    :ran(:nop, data_spill),
-    :ran(:nop, data_spill),
-    :stalled(:store, data_fill),
-    :stalled(:store, data_fill),
+    :ran(:opcode(:nop), data_spill),
+    :ran(:opcode(:nop), data_spill),
+    :stalled(:opcode(:store), data_fill),
+    :stalled(:opcode(:store), data_fill),
   ]
 }
 
 test "a margin can fill a register that a literal then has to wait for" {
   source = "1 2 3 4 0 store drop 6 7 8 halt"
-  expect transfers_in(source, margin: 0) == [:stalled(:literal, data_spill)]
+  expect transfers_in(source, margin: 0) == [:stalled(:opcode(:literal), data_spill)]
   expect transfers_in(source, margin: 2) == [
-    :stalled(:literal, data_spill),
-    :ran(:drop, data_fill),
-    :stalled(:literal, data_spill),
-    :ran(:halt, data_spill),
+    :stalled(:opcode(:literal), data_spill),
+    :ran(:opcode(:drop), data_fill),
+    :stalled(:opcode(:literal), data_spill),
+    :ran(:opcode(:halt), data_spill),
   ]
 }
 
@@ -177,16 +177,37 @@ test "when both stacks want the idle bus, the data stack has it first" {
   second = word([:literal, :literal, :literal, :literal, :to_return, :halt])
   words = [first, 1, 2, second, 3, 4, 5, 6]
   var machine = Machine(words, Config { data_stack: shape, return_stack: shape })
-  expect cycles_of(edit machine).last_items(2)
-    == [:ran(:to_return, data_spill), :ran(:halt, Transfer { stack: :return_stack, move: :spill })]
+  expect cycles_of(edit machine).last_items(2) == [
+    :ran(:opcode(:to_return), data_spill),
+    :ran(:opcode(:halt), Transfer { stack: :return_stack, move: :spill }),
+  ]
 }
 
 test "an address outside memory is a fault" {
-  expect results_of([]) fails Fault { problem: :bad_address(0), op: :fetch, address: 0 }
-  expect results_of([word([:jump], 9)]) fails Fault { problem: :bad_address(9), op: :fetch, .. }
-  expect results_of([word([:literal])]) fails Fault { problem: :bad_address(1), op: :literal, .. }
-  expect after([4], [:load]) fails Fault { problem: :bad_address(4), op: :load, address: 2 }
-  expect after([1, 6], [:store]) fails Fault { problem: :bad_address(6), op: :store, address: 4 }
+  expect results_of([]) fails Fault { problem: :bad_address(0), op: :opcode(:fetch), address: 0 }
+  expect results_of([word([:jump], 9)]) fails Fault {
+    problem: :bad_address(9),
+    op: :opcode(:fetch),
+    ..,
+  }
+
+  expect results_of([word([:literal])]) fails Fault {
+    problem: :bad_address(1),
+    op: :opcode(:literal),
+    ..,
+  }
+
+  expect after([4], [:load]) fails Fault {
+    problem: :bad_address(4),
+    op: :opcode(:load),
+    address: 2,
+  }
+
+  expect after([1, 6], [:store]) fails Fault {
+    problem: :bad_address(6),
+    op: :opcode(:store),
+    address: 4,
+  }
 }
 
 test "a stack that underflows or overflows is a fault" {
@@ -207,8 +228,13 @@ test "a fault says what went wrong" {
     (:load, :bad_address(9), "address 9 is outside memory"),
   )
 
-  fault = Fault { problem, op, address: 2 }
+  fault = Fault { problem, op: :opcode(op), address: 2 }
   expect "{fault}" == "{op.name} can't run after word 2 was fetched: {what}"
+}
+
+test "an operation's text is its name, or names the interrupt's line" {
+  expect "{Operation.opcode(:jump_if_zero)}" == "jump_if_zero"
+  expect "{Operation.interrupt(7)}" == "interrupt 7"
 }
 
 test "running out of cycles names the limit" {
@@ -230,7 +256,7 @@ test "a fault's text names the last word that was fetched, if there was one" (wo
       return
     }
 
-    if cycle is some(:ran(:fetch, _)) { fetched = counter }
+    if cycle is some(:ran(:opcode(:fetch), _)) { fetched = counter }
   }
 }
 
@@ -252,13 +278,13 @@ test "a machine can be paused after any cycle, even in a stall" {
 
 test "a machine that has halted has no next operation" {
   words = [u32(0x1580_0000)]  // This is `halt`, and then `add`.
-  var machine = Machine(words), told: List<Op?> = [machine.next_op()]
+  var machine = Machine(words), told: List<Operation?> = [machine.next_op()]
   for _ in 0..3 {
     _ = machine.step()
     told.push(machine.next_op())
   }
 
-  expect told == [:fetch, :halt, none, none]
+  expect told == [:opcode(:fetch), :opcode(:halt), none, none]
 
   var unwatched = Machine(words)
   unwatched.run_for(10)
@@ -268,6 +294,6 @@ test "a machine that has halted has no next operation" {
 test "after a fault, the next operation is still the one that faulted" {
   var machine = Machine(assemble("add halt", max_words: 100))
   _ = machine.step()
-  expect machine.step() fails Fault { problem: :underflow(:data_stack), op: :add, .. }
-  expect not machine.is_halted and machine.next_op() == :add
+  expect machine.step() fails Fault { problem: :underflow(:data_stack), op: :opcode(:add), .. }
+  expect not machine.is_halted and machine.next_op() == :opcode(:add)
 }

@@ -28,7 +28,8 @@ fn cycle_text(cycle: Cycle) -> Text {
   (work, bus): (Text, Text) = match cycle {
     :stalled(op, transfer) => ("({op} stalls)", "{transfer_text(transfer)}, forced")
     :ran(op, some(transfer)) => ("{op}", "{transfer_text(transfer)}, in the background")
-    :ran(op, none) => ("{op}", if op.kind == :memory { "{op}" } else { "idle" })
+    :ran(:opcode(op), none) if op.kind == :memory => ("{op}", "{op}")
+    :ran(op, none) => ("{op}", "idle")
   }
 
   "{work.pad_end(18)}{bus}"

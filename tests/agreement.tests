@@ -90,7 +90,7 @@ test "the lively programs reach every operation, transfer and fault" {
     for outcome in compare_lively(seed) {
       match outcome {
         :cycle(:ran(op, background)) => {
-          seen.add(op.name)
+          seen.add("{op}")
           if background is some(transfer) { seen.add("background {transfer}") }
         }
         :cycle(:stalled(_, transfer)) => seen.add("forced {transfer}")

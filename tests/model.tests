@@ -3,7 +3,8 @@
 // Its stacks are lists that never move an entry, and it only counts how many would be in registers.
 // So if the real machine agrees with it, spilling hasn't changed what was popped.
 import stackcpu {
-  Config, Counts, Cycle, LineReport, Move, Op, Problem, Report, StackName, StackShape, Transfer,
+  Config, Counts, Cycle, LineReport, Move, Op, Operation, Problem, Report, StackName, StackShape,
+  Transfer,
 }
 
 const words_wrap_at = 1 << 32
@@ -104,19 +105,23 @@ fn Model.opcode(self) -> Int {
   if @bits.size < 5 { 0 } else { number_of(@bits[..5]) }
 }
 
-pub fn Model.next_op(self) -> Op? {
-  if @is_halted { return none }
-  some(Op.from_name(effect_words[2 * @opcode()]) else panic("the model has a wrong name"))
+fn Model.op(self) -> Op {
+  Op.from_name(effect_words[2 * @opcode()]) else panic("the model has a wrong name")
+}
+
+pub fn Model.next_op(self) -> Operation? {
+  if @is_halted { none } else { :opcode(@op()) }
 }
 
 pub fn Model.step(edit self) -> Cycle fails Problem {
-  op = @next_op() else panic("the model has halted")
+  if @is_halted { panic("the model has halted") }
+  op = @op()
   effect = effect_words[2 * @opcode() + 1].bytes.map(digit => Int(digit - '0'))
 
   forced = @values.stall(effect[0], effect[1]) else @returns.stall(effect[2], effect[3])
   if forced is some(transfer) {
     @counts.stalls += 1
-    return :stalled(op, transfer)
+    return :stalled(:opcode(op), transfer)
   }
 
   if op is :fetch | :literal and @counter >= @memory.size { fail :bad_address(u32(@counter)) }
@@ -127,11 +132,11 @@ pub fn Model.step(edit self) -> Cycle fails Problem {
   @bits.remove_range(0, min(5, @bits.size))
   @execute(op)
   if op == :fetch { @counts.fetches += 1 } else { @counts.operations += 1 }
-  if op is :fetch | :literal | :load | :store { return :ran(op, none) }
+  if op is :fetch | :literal | :load | :store { return :ran(:opcode(op), none) }
 
   background = @values.background() else @returns.background()
   if background is not none { @counts.background_transfers += 1 }
-  :ran(op, background)
+  :ran(:opcode(op), background)
 }
 
 fn Model.next_word(edit self) -> Int {
