@@ -4,7 +4,7 @@ import ./stackcpu { count }
 pub const max_lines = 8
 
 // Line 0 is the most urgent.
-pub type LineNumber = Int where 0 <= it < max_lines
+pub type LineNumber = u8 where it < max_lines
 
 // How many cycles the machine had run when something happened.
 pub type Time = Int where it >= 0
@@ -20,6 +20,9 @@ pub data LineReport {
 pub type Line {
   pub readonly handler: u32,
   raised_at: Time? = none,  // This is none unless a request is waiting.
+
+  // While the handler has begun and not ended, this is the return stack's depth before it began.
+  depth_before: Size? = none,
   taken: Int = 0,
   missed: Int = 0,
   longest_wait: Int = 0,  // Of the requests that were taken.
@@ -29,8 +32,23 @@ pub fn Line.new(handler: u32) -> Line { Line { handler } }
 
 pub fn Line.is_waiting(self) -> Bool { @raised_at is not none }
 
+pub fn Line.is_being_handled(self) -> Bool { @depth_before is not none }
+
 pub fn Line.raise(edit self, now: Time) {
   if @is_waiting() { count(edit @missed) } else { @raised_at = now }
+}
+
+// Takes the request that's waiting.
+pub fn Line.begin_handler(edit self, now: Time, return_depth: Size) {
+  @longest_wait = @longest_wait_by(now)
+  @raised_at = none
+  @depth_before = return_depth
+  count(edit @taken)
+}
+
+// Ends the handler, if an `exit` has left the return stack no deeper than it was before it began.
+pub fn Line.note_exit(edit self, return_depth: Size) {
+  if @depth_before is some(before) and return_depth <= before { @depth_before = none }
 }
 
 pub fn Line.report(self, now: Time) -> LineReport {

@@ -172,6 +172,19 @@ pub spec fn Program.next(self) -> Program {
   }
 }
 
+// An interrupt pushes the counter on the return stack.
+pub spec fn Program.interrupt_effect(self) -> Effect { effect(0, [@counter]) }
+
+// The program after an interrupt, which ends the word and goes to a handler.
+pub spec fn Program.interrupted(self, handler: u32) -> Program {
+  Program {
+    ..self,
+    counter: handler,
+    slot: 6,
+    return_stack: @return_stack.after(@interrupt_effect()),
+  }
+}
+
 // The program after this many operations, or as it was when it halted or faulted.
 pub spec fn Program.after(self, operations: Int) -> Program {
   if operations <= 0 { self } else { @after(operations - 1).next() }

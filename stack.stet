@@ -46,7 +46,7 @@ pub fn Stack.entries(self) -> List<u32> {
 }
 
 // Returns what's in the way of an operation that replaces the top `taken` entries with `left` ones.
-pub fn Stack.obstacle(self, taken: u8, left: u8) -> Obstacle? {
+pub inline fn Stack.obstacle(self, taken: u8, left: u8) -> Obstacle? {
   if taken > 0 and @held() < taken {
     return if @depth < taken { :underflow } else { :registers_empty }
   }
@@ -60,7 +60,7 @@ pub fn Stack.obstacle(self, taken: u8, left: u8) -> Obstacle? {
 }
 
 // Returns the move that the background hardware would make if the bus were free.
-pub fn Stack.wanted_move(self) -> Move? {
+pub inline fn Stack.wanted_move(self) -> Move? {
   // It never undoes its own work, since a move toward one margin doesn't cross the other.
   claim if result == :spill { @held() - 1 >= @shape.margin }
   claim if result == :fill { @shape.registers - (@held() + 1) >= @shape.margin }
@@ -69,7 +69,7 @@ pub fn Stack.wanted_move(self) -> Move? {
   if @held() < @shape.margin and not @spilled.is_empty() { :fill } else { none }
 }
 
-pub fn Stack.push(edit self, value: u32) {
+pub inline fn Stack.push(edit self, value: u32) {
   proved require @held() < @shape.registers and @depth < @shape.max_depth
   claim @depth == old @depth + 1 and @entry(old @depth) == value
   claim @agrees_with(old self, old @depth)
@@ -80,7 +80,7 @@ pub fn Stack.push(edit self, value: u32) {
   if @depth > @deepest { @deepest = @depth }
 }
 
-pub fn Stack.top(self) -> u32 {
+pub inline fn Stack.top(self) -> u32 {
   proved require @held() > 0
   claim result == @entry(@depth - 1)
 
@@ -88,7 +88,7 @@ pub fn Stack.top(self) -> u32 {
 }
 
 // This is a pop and then a push, without their bookkeeping.
-pub fn Stack.replace_top(edit self, value: u32) {
+pub inline fn Stack.replace_top(edit self, value: u32) {
   proved require @held() > 0
   claim @depth == old @depth and @entry(@depth - 1) == value
   claim @agrees_with(old self, @depth - 1)
@@ -96,7 +96,7 @@ pub fn Stack.replace_top(edit self, value: u32) {
   @ring[(@depth - 1) % max_registers] = value
 }
 
-pub fn Stack.pop(edit self) -> u32 {
+pub inline fn Stack.pop(edit self) -> u32 {
   proved require @held() > 0
   claim @depth == old @depth - 1 and result == (old self).entry(@depth)
   claim @agrees_with(old self, @depth)

@@ -148,6 +148,13 @@ pub type Machine {
   claim 0 <= @slot <= slots_per_word
   claim @queue == (@word & 0xffff_fffc) <<% (5 * @slot)
 
+  claim @lines.size <= max_lines
+
+  // `raise` has checked that a waiting request's mask can be read.
+  claim every line in @lines {
+    if line.is_waiting() and @mask_address is some(mask) { mask < @memory.size }
+  }
+
 // Packs a program's text into words. README.md describes the notation. One `.zeros` can ask for
 // gigabytes, so lower max_words if you don't trust the source.
 pub fn assemble(source: Str, max_words: Size = system.default_decode_limit) -> List<u32>
@@ -200,7 +207,7 @@ pub fn run(take words: List<u32>, max_cycles: Size, config: Config = Config {}) 
 }
 
 // The words are all of the memory that the program can address, and it starts at the first.
-pub fn Machine.new(take words: List<u32>, config: Config = Config {}) -> Machine {
+pub inline fn Machine.new(take words: List<u32>, config: Config = Config {}) -> Machine {
   require words.size <= u32.max_value()
   claim result.as_chip() == Chip.start(old words, config)
 
@@ -214,7 +221,7 @@ pub fn Machine.new(take words: List<u32>, config: Config = Config {}) -> Machine
 }
 
 // Returns the results so far, and what they cost.
-pub fn Machine.report(self) -> Report {
+pub inline fn Machine.report(self) -> Report {
   claim @as_chip().is_told_by(result)
 
   Report {
@@ -259,7 +266,26 @@ pub fn Machine.raise(edit self, line: Int) fails Refusal {
 pub fn Machine.next_op(self) -> Operation? {
   claim (result is none) == @is_halted
 
-  if @is_halted { none } else { :opcode(@queued_op()) }
+  if @is_halted { return none }
+  if @line_to_take() is some(line) { :interrupt(line) } else { :opcode(@queued_op()) }
+}
+
+// Returns the line of the most urgent request that's due, if the next cycle would be a fetch.
+inline fn Machine.line_to_take(self) -> LineNumber? {
+  if @queued_op() != :fetch { return none }
+  for number, line in @lines {
+    if line.is_being_handled() { break }
+    if line.is_waiting() and @is_enabled(u8(number)) { return u8(number) }
+  }
+
+  none
+}
+
+fn Machine.is_enabled(self, line: LineNumber) -> Bool {
+  proved require line < @lines.size and @lines[line].is_waiting()
+
+  mask = @mask_address else return true
+  (@memory[mask] >> line) & 1 == 1
 }
 
 // The operation in the next slot. After a halt, it's one that never runs.
@@ -271,6 +297,23 @@ fn Machine.queued_op(self) -> Op {
 
 // Runs this many more cycles, or fewer if the machine halts or faults.
 pub fn Machine.run_for(edit self, cycles: Size) fails Fault {
+  if @is_quiet() { @run_opcodes(cycles) } else { @run_with_lines(cycles) }
+}
+
+fn Machine.run_with_lines(edit self, cycles: Size) {
+  if @is_halted { return }
+  for _ in 0..cycles {
+    if @advance() is :ran(:opcode(:halt), _) { break }
+  }
+}
+
+// Whether no request is waiting and no handler is running. Only a raise can end that.
+fn Machine.is_quiet(self) -> Bool {
+  @lines.all(line => not line.is_waiting() and not line.is_being_handled())
+}
+
+// This is `run_for` for a quiet machine, which needn't look at its lines.
+fn Machine.run_opcodes(edit self, cycles: Size) fails Fault {
   spec start = (old self).as_chip()
 
   claim never panics except [count]
@@ -298,6 +341,7 @@ pub fn Machine.run_for(edit self, cycles: Size) fails Fault {
 // Runs one cycle, or returns none if the machine has halted. A fault changes nothing.
 pub fn Machine.step(edit self) -> Cycle? fails Fault {
   spec before = old self
+  spec is_interrupt = before.next_op() is some(:interrupt(_))
 
   claim never panics except [count]
   claim if fails or before.is_halted { identical(self, before) }
@@ -310,17 +354,19 @@ pub fn Machine.step(edit self) -> Cycle? fails Fault {
   claim if succeeds and result is none { before.next_op() is none }
 
   // An operation does just what it would with no registers, and faults only where it would there.
-  claim if fails fault { before.as_program().fault() == fault }
-  claim if succeeds and result is some(:ran(_, _)) {
+  claim if fails fault and not is_interrupt { before.as_program().fault() == fault }
+  claim if succeeds and result is some(:ran(:opcode(_), _)) {
     not before.as_program().has_stopped() and @as_program() == before.as_program().next()
+  } else if succeeds and result is some(:ran(:interrupt(line), _)) {
+    @as_program() == before.as_program().interrupted(before.lines[line].handler)
   } else {
     @as_program() == before.as_program()
   }
 
   // It stalls, spills, fills and counts just when the rules for the bus say.
-  claim @as_chip() == before.as_chip().next()
-  claim if succeeds { result == before.as_chip().cycle() }
-  claim fails == (before.as_chip().fault() is not none)
+  claim if not is_interrupt { @as_chip() == before.as_chip().next() }
+  claim if not is_interrupt and succeeds { result == before.as_chip().cycle() }
+  claim if not is_interrupt { fails == (before.as_chip().fault() is not none) }
 
   // Whatever is spilled or filled, no entry beneath the operation's operands changes.
   claim @data_stack.agrees_with(
@@ -384,7 +430,37 @@ pub fn Machine.step(edit self) -> Cycle? fails Fault {
   claim @data_stack.deepest == max(before.data_stack.deepest, @data_stack.depth)
   claim @return_stack.deepest == max(before.return_stack.deepest, @return_stack.depth)
 
-  if @is_halted { none } else { @plain_dispatch() }
+  if @is_halted { none } else { @advance() }
+}
+
+// Runs one cycle, which may begin a handler or end some.
+inline fn Machine.advance(edit self) -> Cycle {
+  proved require not @is_halted
+
+  if @line_to_take() is some(line) { return @interrupt(line) }
+  cycle = @dispatch()
+  if cycle is :ran(:opcode(:exit), _) {
+    for edit line in @lines { line.note_exit(@return_stack.depth) }
+  }
+
+  cycle
+}
+
+// Runs a cycle that calls a line's handler, or stalls for room to do so.
+fn Machine.interrupt(edit self, line: LineNumber) -> Cycle {
+  proved require line == @line_to_take() and not @is_halted
+
+  operation = Operation.interrupt(line)
+  if @return_stack.obstacle(0, 1) is some(obstacle) {
+    return @stall(operation, @cure(obstacle, :return_stack, operation))
+  }
+
+  @lines[line].begin_handler(@counts.cycles(), @return_stack.depth)
+  @return_stack.push(@counter)
+  @counter = @lines[line].handler
+  @finish_word()
+  count(edit @counts.operations)
+  :ran(operation, @use_idle_bus())
 }
 
 // This is twice as fast as `plain_dispatch`. Each arm gets its own copy of `cycle`, with only
@@ -447,21 +523,25 @@ inline fn Machine.cycle(edit self, op: Op) -> Cycle {
   claim if succeeds { @as_chip() == before.next() }
   claim if succeeds { @is_halted == (result is :ran(:opcode(:halt), _)) }
 
-  if @forced_transfer(op) is some(transfer) {
-    @make(transfer)
-    count(edit @counts.stalls)
-    return :stalled(:opcode(op), transfer)
-  }
-
+  if @forced_transfer(op) is some(transfer) { return @stall(:opcode(op), transfer) }
   @execute(op)
   if op == :fetch { count(edit @counts.fetches) } else { count(edit @counts.operations) }
-  background = if op.kind == :memory { none } else { @background_transfer() }
-  if background is some(transfer) {
-    @make(transfer)
-    count(edit @counts.background_transfers)
-  }
+  :ran(:opcode(op), if op.kind == :memory { none } else { @use_idle_bus() })
+}
 
-  :ran(:opcode(op), background)
+inline fn Machine.stall(edit self, operation: Operation, transfer: Transfer) -> Cycle {
+  proved require @can_make(transfer)
+
+  @make(transfer)
+  count(edit @counts.stalls)
+  :stalled(operation, transfer)
+}
+
+inline fn Machine.use_idle_bus(edit self) -> Transfer? {
+  transfer = try @background_transfer()
+  @make(transfer)
+  count(edit @counts.background_transfers)
+  transfer
 }
 
 // It would take a thousand years of running for this to overflow.
@@ -484,24 +564,23 @@ inline fn Machine.forced_transfer(self, op: Op) -> Transfer? {
   }
 
   if @data_stack.obstacle(op.data_in, op.data_out) is some(obstacle) {
-    return @cure(obstacle, :data_stack)
+    return @cure(obstacle, :data_stack, :opcode(op))
   }
 
-  @cure(try @return_stack.obstacle(op.return_in, op.return_out), :return_stack)
+  @cure(try @return_stack.obstacle(op.return_in, op.return_out), :return_stack, :opcode(op))
 }
 
-inline fn Machine.cure(self, obstacle: stack.Obstacle, name: StackName) -> Transfer {
+inline fn Machine.cure(self, obstacle: stack.Obstacle, name: StackName, op: Operation) -> Transfer {
   match obstacle {
     :registers_full => Transfer { stack: name, move: :spill }
     :registers_empty => Transfer { stack: name, move: :fill }
-    :overflow => fail @fault(:overflow(name))
-    :underflow => fail @fault(:underflow(name))
+    :overflow => fail @fault(:overflow(name), op)
+    :underflow => fail @fault(:underflow(name), op)
   }
 }
 
 inline fn Machine.make(edit self, transfer: Transfer) {
-  proved require if transfer.stack == :data_stack { @data_stack.can_make(transfer.move) }
-  proved require if transfer.stack == :return_stack { @return_stack.can_make(transfer.move) }
+  proved require @can_make(transfer)
   claim @as_chip() == (old self).as_chip().after_transfer(transfer)
 
   match transfer.stack {
@@ -628,12 +707,12 @@ inline fn Machine.combine(edit self, result_of: pure fn(u32, u32) -> u32) {
   @data_stack.replace_top(result_of(a, b))
 }
 
-fn Machine.check_address(self, address: u32) {
-  if address >= @memory.size { fail @fault(:bad_address(address)) }
+inline fn Machine.check_address(self, address: u32) {
+  if address >= @memory.size { fail @fault(:bad_address(address), :opcode(@queued_op())) }
 }
 
-fn Machine.fault(self, problem: Problem) -> Fault {
-  Fault { problem, op: :opcode(@queued_op()), address: @word_address }
+fn Machine.fault(self, problem: Problem, op: Operation) -> Fault {
+  Fault { problem, op, address: @word_address }
 }
 
 // The claims above are written in terms of these definitions, which are never compiled.
@@ -699,12 +778,25 @@ spec fn Machine.has_made(self, transfer: Transfer?, before: Machine) -> Bool {
   gained == if made.stack == :data_stack { (change, 0) } else { (0, change) }
 }
 
+spec fn Machine.can_make(self, transfer: Transfer) -> Bool {
+  match transfer.stack {
+    :data_stack => @data_stack.can_make(transfer.move)
+    :return_stack => @return_stack.can_make(transfer.move)
+  }
+}
+
+// The opcode that asks as much of the stacks as the next operation does. An interrupt is like a
+// call.
+spec fn Machine.next_demand(self) -> Op {
+  if @next_op() is some(:interrupt(_)) { :call } else { @queued_op() }
+}
+
 // The entry of the data stack that has n others above it.
 spec fn Machine.operand(self, n: Int) -> u32 { @data_stack.entry(@data_stack.depth - 1 - n) }
 
 // Whether the next operation would take a stack past one of its ends, or reach outside memory.
 spec fn Machine.has_problem(self) -> Bool {
-  op = @queued_op()
+  op = @next_demand()
   not @data_stack.allows(op.data_in, op.data_out)
     or not @return_stack.allows(op.return_in, op.return_out)
     or (op is :fetch | :literal and @counter >= @memory.size)
@@ -715,7 +807,7 @@ spec fn Machine.has_problem(self) -> Bool {
 spec fn Machine.transfers_needed(self) -> Int {
   claim 0 <= result <= 3
 
-  op = @queued_op()
+  op = @next_demand()
   @data_stack.moves_needed(op.data_in, op.data_out)
     + @return_stack.moves_needed(op.return_in, op.return_out)
 }

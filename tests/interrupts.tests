@@ -1,8 +1,175 @@
 // Raises lines between cycles. The tests that name a case are the ticket's.
-import stackcpu { Config, LineReport, Machine, Refusal }
+import stackcpu { Config, Cycle, Fault, LineReport, Machine, Refusal, StackShape, Transfer }
 
 fn figures(taken: Int, missed: Int, is_waiting: Bool, longest_wait: Int) -> LineReport {
   LineReport { taken, missed, is_waiting, longest_wait }
+}
+
+fn machine_for(source: Str, handlers: [Str], return_stack: StackShape = StackShape {}) -> Machine {
+  assembly = stackcpu.assemble_with_labels(source, max_words: 100)
+  config = Config {
+    return_stack,
+    handlers: handlers.map(name => assembly.labels[name]),
+    mask_address: assembly.labels.get("mask"),
+  }
+
+  Machine(assembly.words, config)
+}
+
+// Runs the same cycles on two machines, one at a time and at full speed, and keeps them in step.
+type Rig { machine: Machine, trace: List<Cycle> = [] }
+
+fn Rig.run_to(edit self, cycles: Size) {
+  var unwatched = copy @machine
+  unwatched.run_for(cycles - @trace.size)
+  while @trace.size < cycles and @machine.step() is some(cycle) { @trace.push(cycle) }
+  expect unwatched == @machine and @machine.counts.cycles() == @trace.size
+}
+
+fn Rig.raise_at(edit self, cycles: Size, line: Int) {
+  @run_to(cycles)
+  @machine.raise(line)
+}
+
+fn Rig.expect_halt(edit self, cycles: Int, results: [u32], lines: [LineReport]) {
+  @run_to(1000)
+  report = @machine.report()
+  expect @machine.is_halted and @trace.size == cycles
+  expect report.results == results and report.lines == lines
+}
+
+// Returns each interrupt that ran, as its cycle counting from 1, and its line.
+fn Rig.interrupts(self) -> List<(Int, Int)> {
+  var found = List<(Int, Int)>()
+  for i, cycle in @trace {
+    if cycle is :ran(:interrupt(line), _) { found.push((i + 1, line)) }
+  }
+
+  found
+}
+
+const sum_with_tick = "1 2 fetch add halt tick: 9 drop exit"
+
+test "case 1: an interrupt takes the place of a fetch" {
+  var rig = Rig { machine: machine_for(sum_with_tick, ["tick"]) }
+  rig.raise_at(2, 0)
+  rig.run_to(3)
+  expect rig.machine.next_op() == :interrupt(0)
+  rig.expect_halt(11, [3], [figures(1, 0, false, 1)])
+
+  names = rig.trace.map(cycle => if cycle is :ran(op, none) { "{op}" } else { "a transfer" })
+  expect names.join(", ")
+    == "fetch, literal, literal, interrupt 0, fetch, literal, drop, exit, fetch, add, halt"
+
+  report = rig.machine.report()
+  expect report.counts == stackcpu.Counts { fetches: 3, operations: 8 }
+  expect report.deepest_data == 3 and report.deepest_return == 1
+}
+
+test "case 1: a request that comes after the last fetch just waits" {
+  var rig = Rig { machine: machine_for(sum_with_tick, ["tick"]) }
+  rig.raise_at(4, 0)
+  rig.expect_halt(6, [3], [figures(0, 0, true, 2)])
+  expect rig.machine.next_op() is none
+}
+
+const fast_and_slow = "nop fetch halt fast: 10 exit slow: 20 fetch 21 exit"
+
+test "case 2: a more urgent line interrupts a handler" {
+  var rig = Rig { machine: machine_for(fast_and_slow, ["fast", "slow"]) }
+  rig.raise_at(1, 1)
+  rig.raise_at(4, 0)
+  rig.expect_halt(14, [20, 10, 21], [figures(1, 0, false, 1), figures(1, 0, false, 1)])
+  expect rig.interrupts() == [(3, 1), (6, 0)] and rig.machine.report().deepest_return == 2
+}
+
+test "case 2: a less urgent line waits for the exit" {
+  var rig = Rig { machine: machine_for(fast_and_slow, ["fast", "slow"]) }
+  rig.raise_at(1, 1)
+  rig.raise_at(1, 0)
+  rig.expect_halt(14, [10, 20, 21], [figures(1, 0, false, 1), figures(1, 0, false, 5)])
+  expect rig.interrupts() == [(3, 0), (7, 1)]
+}
+
+test "case 3: a request waits until its line is enabled" {
+  source = "nop fetch 1 literal mask store fetch halt tick: 7 exit mask: .word 0"
+  var rig = Rig { machine: machine_for(source, ["tick"]) }
+  rig.raise_at(0, 0)
+  rig.raise_at(3, 0)
+  rig.expect_halt(12, [7], [figures(1, 1, false, 6)])
+  expect rig.trace[5] == :ran(:opcode(:store), none) and rig.interrupts() == [(7, 0)]
+  expect rig.machine.memory[7] == 1
+}
+
+test "case 4: a subroutine's exit doesn't end the handler" {
+  var rig = Rig {
+    machine: machine_for("nop fetch halt tick: call sub 2 exit sub: 1 exit", ["tick"]),
+  }
+
+  rig.raise_at(1, 0)
+  rig.raise_at(3, 0)
+  rig.expect_halt(22, [1, 2, 1, 2], [figures(2, 0, false, 8)])
+  expect rig.interrupts() == [(3, 0), (12, 0)]
+}
+
+const return_spill = Transfer { stack: :return_stack, move: :spill }
+
+// Line 0 has been raised at 7, with three entries on the return stack.
+fn three_deep(return_stack: StackShape) -> Rig {
+  source = "1 to_return 2 to_return 3 to_return halt tick: exit"
+  var rig = Rig { machine: machine_for(source, ["tick"], return_stack) }
+  rig.raise_at(7, 0)
+  rig
+}
+
+test "case 5: an interrupt stalls for a spill" {
+  var rig = three_deep(StackShape { registers: 3, margin: 0 })
+  rig.expect_halt(13, [], [figures(1, 0, false, 1)])
+  expect rig.trace[7..9] == [:stalled(:interrupt(0), return_spill), :ran(:interrupt(0), none)]
+  expect rig.machine.counts.stalls == 1
+}
+
+test "case 5: an interrupt leaves the bus to the background hardware" {
+  var rig = three_deep(StackShape { registers: 4, margin: 1 })
+  rig.expect_halt(12, [], [figures(1, 0, false, 0)])
+  expect rig.trace[7] == :ran(:interrupt(0), return_spill) and rig.machine.counts.stalls == 0
+}
+
+test "case 5: an interrupt that overflows is a fault, and its request is still waiting" {
+  before = three_deep(StackShape { registers: 3, margin: 0, max_depth: 3 }).machine
+  expected = Fault { problem: :overflow(:return_stack), op: :interrupt(0), address: 0 }
+  var machine = copy before
+  expect machine.step() fails fault and fault == expected
+  expect machine.run_for(10) fails again and again == expected
+  expect machine == before and machine.report().lines == [figures(0, 0, true, 0)]
+  expect machine.next_op() == :interrupt(0)
+  expect "{expected}"
+    == "interrupt 0 can't run after word 0 was fetched: the return stack would pass its max_depth"
+}
+
+test "case 7: a controller adds up the bytes that it receives" {
+  source = """
+    idle:    literal done load jump_if_zero idle
+             literal sum load halt
+    receive: literal port load literal sum load add literal sum store exit
+    port: .word 0
+    sum:  .word 0
+    done: .word 0
+    """
+
+  labels = stackcpu.assemble_with_labels(source, max_words: 100).labels
+  expect ["idle", "receive", "port", "sum", "done"].map(name => labels[name]) == [0, 4, 9, 10, 11]
+
+  var rig = Rig { machine: machine_for(source, ["receive"]) }
+  for (cycles, byte) in [(50, u32(3)), (100, 4), (150, 5)] {
+    rig.raise_at(cycles, 0)
+    rig.machine.write(labels["port"], byte)
+  }
+
+  rig.run_to(200)
+  rig.machine.write(labels["done"], 1)
+  rig.expect_halt(209, [12], [figures(3, 0, false, 3)])
+  expect rig.interrupts() == [(53, 0), (104, 0), (151, 0)]
 }
 
 fn five_and_halt(config: Config) -> Machine {
