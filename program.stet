@@ -3,7 +3,7 @@
 //
 // This is only for claims, and is never compiled. Keep it apart from the code that it judges: it
 // takes only the names of the operations and their opcodes from there.
-import ./stackcpu { Config, Fault, Op, Problem, StackName }
+import ./stackcpu { Config, Fault, Op, Operation, Problem, StackName }
 
 pub spec data PlainStack {
   entries: List<u32> = [],  // From the bottom up.
@@ -37,7 +37,7 @@ pub spec data Program {
   counter: u32 = 0,
   is_halted: Bool = false,
   word: u32 = 0,
-  word_address: u32 = 0,
+  word_address: u32? = none,
   slot: Int = 0,
   data_stack: PlainStack,
   return_stack: PlainStack,
@@ -135,7 +135,14 @@ pub spec fn Program.problem(self) -> Problem? {
 
 pub spec fn Program.fault(self) -> Fault? {
   if @is_halted { return none }
-  Fault { problem: try @problem(), op: :opcode(@op()), address: @word_address }
+  @fault_of(:opcode(@op()), try @problem())
+}
+
+spec fn Program.fault_of(self, op: Operation, problem: Problem) -> Fault {
+  match @word_address {
+    some(address) => Fault { problem, op, address, has_fetched: true }
+    none => Fault { problem, op, address: 0, has_fetched: false }
+  }
 }
 
 pub spec fn Program.has_stopped(self) -> Bool { @is_halted or @problem() is not none }

@@ -63,8 +63,8 @@ pub type Cycle =
 pub type Problem = bad_address(u32) | underflow(StackName) | overflow(StackName)
 
 // The operation that couldn't run, and why. `address` is that of the last word that was fetched, or
-// 0 if memory has no words.
-pub data Fault { problem: Problem, op: Operation, address: u32 }
+// 0 if none was, since memory has no words or interrupts came first.
+pub data Fault { problem: Problem, op: Operation, address: u32, has_fetched: Bool = true }
 
 Fault is Shown {
   fn text(self) -> Text {
@@ -77,7 +77,8 @@ Fault is Shown {
       :overflow(:return_stack) => "the return stack would pass its max_depth"
     }
 
-    "{@op} can't run after word {@address} was fetched: {what}"
+    when = if @has_fetched { "after word {@address} was fetched" } else { "before the first fetch" }
+    "{@op} can't run {when}: {what}"
   }
 }
 
@@ -134,7 +135,7 @@ pub type Machine {
   pub readonly is_halted: Bool = false,
   pub readonly counts: Counts = Counts {},
   word: u32 = 0,
-  word_address: u32 = 0,
+  word_address: u32? = none,
   slot: Int = 0,   // The next slot to run, or 6 if the word is finished.
   queue: u32 = 0,  // The opcodes from that slot on, at the top. Zeros follow them, and so a fetch.
   data_stack: Stack,
@@ -712,7 +713,7 @@ inline fn Machine.check_address(self, address: u32) {
 }
 
 fn Machine.fault(self, problem: Problem, op: Operation) -> Fault {
-  Fault { problem, op, address: @word_address }
+  Fault { problem, op, address: @word_address else 0, has_fetched: @word_address is not none }
 }
 
 // The claims above are written in terms of these definitions, which are never compiled.

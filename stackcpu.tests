@@ -184,7 +184,13 @@ test "when both stacks want the idle bus, the data stack has it first" {
 }
 
 test "an address outside memory is a fault" {
-  expect results_of([]) fails Fault { problem: :bad_address(0), op: :opcode(:fetch), address: 0 }
+  expect results_of([]) fails Fault {
+    problem: :bad_address(0),
+    op: :opcode(:fetch),
+    address: 0,
+    has_fetched: false,
+  }
+
   expect results_of([word([:jump], 9)]) fails Fault {
     problem: :bad_address(9),
     op: :opcode(:fetch),
@@ -201,12 +207,14 @@ test "an address outside memory is a fault" {
     problem: :bad_address(4),
     op: :opcode(:load),
     address: 2,
+    has_fetched: true,
   }
 
   expect after([1, 6], [:store]) fails Fault {
     problem: :bad_address(6),
     op: :opcode(:store),
     address: 4,
+    has_fetched: true,
   }
 }
 

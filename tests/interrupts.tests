@@ -147,6 +147,17 @@ test "case 5: an interrupt that overflows is a fault, and its request is still w
     == "interrupt 0 can't run after word 0 was fetched: the return stack would pass its max_depth"
 }
 
+test "an interrupt that faults before any fetch doesn't say that a word was fetched" {
+  var machine = machine_for(fast_and_slow, ["fast", "slow"], StackShape { max_depth: 1 })
+  machine.raise(1)
+  expect machine.step() == :ran(:interrupt(1), none)
+  machine.raise(0)
+  expect machine.step() fails fault
+    and not fault.has_fetched
+    and "{fault}"
+      == "interrupt 0 can't run before the first fetch: the return stack would pass its max_depth"
+}
+
 test "case 7: a controller adds up the bytes that it receives" {
   source = """
     idle:    literal done load jump_if_zero idle
