@@ -16,7 +16,12 @@ fn model_outcome(edit model: Model) -> Outcome {
 
 // Returns what happened in each cycle, once the two have agreed on it.
 fn compare(words: [u32], config: Config, max_cycles: Size) -> List<Outcome> {
-  var machine = Machine(words, config), model = Model(words, config), outcomes = List<Outcome>()
+  var machine = Machine(words, config), model = Model(words, config)
+  compare_cycles(edit machine, edit model, max_cycles)
+}
+
+fn compare_cycles(edit machine: Machine, edit model: Model, max_cycles: Size) -> List<Outcome> {
+  var unwatched = copy machine, outcomes = List<Outcome>()
   while outcomes.size < max_cycles and not model.is_halted {
     outcome = real_outcome(edit machine)
     expect outcome == model_outcome(edit model)
@@ -29,7 +34,6 @@ fn compare(words: [u32], config: Config, max_cycles: Size) -> List<Outcome> {
   expect machine.memory == model.memory and machine.is_halted == model.is_halted
 
   // Running the cycles in one call has to leave the machine just as stepping through them did.
-  var unwatched = Machine(words, config)
   unwatched.run_for(max_cycles) catch fault { expect outcomes.last() == :fault(fault.problem) }
   expect unwatched == machine
   outcomes
@@ -102,4 +106,108 @@ test "the lively programs reach every operation, transfer and fault" {
 
   // There are 32 operations, 4 transfers that can each be forced or not, and 5 faults.
   expect seen.size == 32 + 8 + 5
+}
+
+// What a caller does between cycles.
+type Event = run(u8) | raise(Int) | write(Int, u32)
+
+// Compares the two through some events, going on after a halt or a fault, and returns the outcomes.
+fn compare_events(words: [u32], config: Config, events: [Event]) -> List<Outcome> {
+  var machine = Machine(words, config), model = Model(words, config), outcomes = List<Outcome>()
+  var raises = List.filled(config.handlers.size, 0)
+  for event in events {
+    before = copy machine
+    var is_accepted = true
+    match event {
+      :run(cycles) => outcomes.append(compare_cycles(edit machine, edit model, cycles))
+      :raise(line) => {
+        machine.raise(line) catch _ { is_accepted = false }
+        expect is_accepted == model.raise(line)
+        if is_accepted { raises[line] += 1 }
+      }
+      :write(address, value) => {
+        machine.write(address, value) catch _ { is_accepted = false }
+        expect is_accepted == model.write(address, value)
+      }
+    }
+
+    expect is_accepted or machine == before
+    expect machine.report() == model.report() and machine.next_op() == model.next_op()
+    expect machine.memory == model.memory
+    expect raises
+      == machine.report().lines.map(line => line.taken + line.missed + Int(line.is_waiting))
+  }
+
+  outcomes
+}
+
+test "any words run as they do on the model, through any events" (
+  words: List<u32>,
+  config: Config,
+  events: List<Event>,
+) {
+  _ = compare_events(words, config, events)
+}
+
+// The words after a lively program are handlers, some of which meddle with the return stack.
+fn compare_interrupted(seed: Int) -> List<Outcome> {
+  var rng = random.new(seed), words = lively_program(edit rng)
+
+  // A lively program soon faults, so half of them start with a loop that keeps the registers full.
+  if rng.below(2) == 0 {
+    busy = stackcpu.assemble("again: 0 to_return 0 0 fetch call again", max_words: 5)
+    words[..busy.size].copy_from(busy)
+  }
+
+  var handlers = List<u32>()
+  for _ in 0..min(rng.below(16), 8) {
+    handlers.push(u32(if rng.below(8) == 0 { rng.below(words.size + 20) } else { words.size }))
+    source = [
+      "exit",
+      "nop fetch nop fetch exit",
+      "from_return drop exit",
+      "from_return from_return fetch to_return to_return exit",
+      "copy_return to_return exit",
+    ][rng.below(5)]
+    words.append(stackcpu.assemble(source, max_words: 3))
+  }
+
+  mask_address = u32(rng.below(words.size + 2))
+  config = Config {
+    data_stack: any_shape(edit rng),
+    return_stack: any_shape(edit rng),
+    handlers,
+    mask_address: if rng.below(2) == 0 { mask_address } else { none },
+  }
+
+  // Short gaps make handlers nest, and long ones give the least urgent lines a turn.
+  gap = [3, 6, 20][rng.below(3)]
+  events: List<Event> = List.filled_by(150, _ => match rng.below(10) {
+    0 => :write(mask_address, u32(rng.below(1 << 32)))
+    1 => :write(rng.below(words.size + 2) - 1, u32(rng.below(words.size)))
+    2..=4 => :raise(rng.below(config.handlers.size + 2) - 1)
+    else => :run(u8(rng.below(gap)))
+  })
+
+  compare_events(words, config, events)
+}
+
+test "interrupted programs run as they do on the model" (seed: Int) {
+  _ = compare_interrupted(seed)
+}
+
+test "the interrupted programs take and stall on every line, and move entries in the background" {
+  var seen = Set<Text>()
+  for seed in 0..300 {
+    for outcome in compare_interrupted(seed) {
+      match outcome {
+        :cycle(:ran(:interrupt(line), none)) => seen.add("ran {line}")
+        :cycle(:ran(:interrupt(_), some(transfer))) => seen.add("background {transfer.stack}")
+        :cycle(:stalled(:interrupt(line), _)) => seen.add("stalled {line}")
+        else => {}
+      }
+    }
+  }
+
+  expect seen.size == 8 + 8 + 2
 }

@@ -68,6 +68,10 @@ pub type Model {
   values: PlainStack,
   returns: PlainStack,
   handlers: List<u32>,
+  mask_address: u32?,
+  figures: List<LineReport>,
+  waits: Map<Int, Int> = Map(),  // Each line that has a request, and its wait so far.
+  begun: List<(Int, Int)> = [],  // Each handler that hasn't ended, and the depth before it began.
 }
 
 pub fn Model.new(words: [u32], config: Config) -> Model {
@@ -76,6 +80,8 @@ pub fn Model.new(words: [u32], config: Config) -> Model {
     values: PlainStack { name: :data_stack, shape: config.data_stack },
     returns: PlainStack { name: :return_stack, shape: config.return_stack },
     handlers: config.handlers,
+    mask_address: config.mask_address,
+    figures: config.handlers.map(_ => LineReport {}),
   }
 }
 
@@ -85,8 +91,33 @@ pub fn Model.report(self) -> Report {
     counts: @counts,
     deepest_data: @values.deepest,
     deepest_return: @returns.deepest,
-    lines: @handlers.map(_ => LineReport {}),
+    lines: @figures,
   }
+}
+
+// These two return whether they were accepted.
+pub fn Model.write(edit self, address: Int, value: u32) -> Bool {
+  edit word = @memory.get(address) else return false
+  word = value
+  true
+}
+
+pub fn Model.raise(edit self, line: Int) -> Bool {
+  handler = @handlers.get(line) else return false
+  if @memory.get(handler) is none { return false }
+  if @mask_address is some(address) and @memory.get(address) is none { return false }
+  if @waits.has(line) { @figures[line].missed += 1 } else { @waits[line] = 0 }
+  @figures[line].is_waiting = true
+  true
+}
+
+fn Model.is_enabled(self, line: Int) -> Bool {
+  address = @mask_address else return true
+  @memory[address] / 2.pow(line) % 2 == 1
+}
+
+pub fn Model.most_urgent_due(self) -> Int? {
+  @waits.keys().filter(line => @is_enabled(line) and @begun.all(((other, _)) => line < other)).min()
 }
 
 fn number_of(bits: [Int]) -> Int {
@@ -110,12 +141,42 @@ fn Model.op(self) -> Op {
 }
 
 pub fn Model.next_op(self) -> Operation? {
-  if @is_halted { none } else { :opcode(@op()) }
+  if @is_halted { return none }
+  if @op() == :fetch and @most_urgent_due() is some(line) { return :interrupt(u8(line)) }
+  :opcode(@op())
 }
 
 pub fn Model.step(edit self) -> Cycle fails Problem {
-  if @is_halted { panic("the model has halted") }
-  op = @op()
+  cycle = match @next_op() else panic("the model has halted") {
+    :opcode(op) => @step_opcode(op)
+    :interrupt(line) => @step_interrupt(line)
+  }
+
+  for line in @waits.keys() {
+    @waits[line] += 1
+    @figures[line].longest_wait = max(@figures[line].longest_wait, @waits[line])
+  }
+
+  cycle
+}
+
+fn Model.step_interrupt(edit self, line: u8) -> Cycle {
+  if @returns.stall(0, 1) is some(transfer) {
+    @counts.stalls += 1
+    return :stalled(:interrupt(line), transfer)
+  }
+
+  @waits.swap_remove(line)
+  @figures[line].is_waiting = false
+  @figures[line].taken += 1
+  @begun.push((line, @returns.items.size))
+  @returns.push(@counter)
+  (@counter, @bits) = (@handlers[line], [])
+  @counts.operations += 1
+  :ran(:interrupt(line), @background())
+}
+
+fn Model.step_opcode(edit self, op: Op) -> Cycle {
   effect = effect_words[2 * @opcode() + 1].bytes.map(digit => Int(digit - '0'))
 
   forced = @values.stall(effect[0], effect[1]) else @returns.stall(effect[2], effect[3])
@@ -124,19 +185,25 @@ pub fn Model.step(edit self) -> Cycle fails Problem {
     return :stalled(:opcode(op), transfer)
   }
 
-  if op is :fetch | :literal and @counter >= @memory.size { fail :bad_address(u32(@counter)) }
+  if op is :fetch | :literal and @counter >= @memory.size {
+    fail Problem.bad_address(u32(@counter))
+  }
+
   if op is :load | :store and @values.items.last() is some(address) and address >= @memory.size {
-    fail :bad_address(u32(address))
+    fail Problem.bad_address(u32(address))
   }
 
   @bits.remove_range(0, min(5, @bits.size))
   @execute(op)
   if op == :fetch { @counts.fetches += 1 } else { @counts.operations += 1 }
   if op is :fetch | :literal | :load | :store { return :ran(:opcode(op), none) }
+  :ran(:opcode(op), @background())
+}
 
+fn Model.background(edit self) -> Transfer? {
   background = @values.background() else @returns.background()
   if background is not none { @counts.background_transfers += 1 }
-  :ran(:opcode(op), background)
+  background
 }
 
 fn Model.next_word(edit self) -> Int {
@@ -157,7 +224,10 @@ fn Model.execute(edit self, op: Op) {
     :fetch => @bits = bits_of(@next_word())
     :nop => {}
     :halt => @is_halted = true
-    :exit => (@counter, @bits) = (@returns.pop(), [])
+    :exit => {
+      (@counter, @bits) = (@returns.pop(), [])
+      @begun.retain(((_, depth)) => @returns.items.size > depth)
+    }
     :jump => @jump_if(true)
     :call => {
       @returns.push(@counter)
