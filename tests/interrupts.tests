@@ -158,6 +158,47 @@ test "an interrupt that faults before any fetch doesn't say that a word was fetc
       == "interrupt 0 can't run before the first fetch: the return stack would pass its max_depth"
 }
 
+test "a stall decides nothing, so a more urgent request or a new mask can overtake it" {
+  source = "1 to_return 2 to_return 3 to_return halt fast: exit slow: exit mask: .word 3"
+  tight = StackShape { registers: 3, margin: 0 }
+  var rig = Rig { machine: machine_for(source, ["fast", "slow"], tight) }
+  rig.raise_at(7, 1)
+  rig.run_to(8)
+  expect rig.trace[7] == :stalled(:interrupt(1), return_spill)
+
+  rig.machine.raise(0)
+  expect rig.machine.next_op() == :interrupt(0)
+  rig.machine.write(rig.machine.memory.size - 1, 0)
+  expect rig.machine.next_op() == :opcode(:fetch)
+  rig.expect_halt(10, [], [figures(0, 0, true, 2), figures(0, 0, true, 3)])
+}
+
+test "one exit ends every handler that it leaves the return stack shallow enough for" {
+  source = "nop fetch halt fast: from_return drop exit slow: 20 exit"
+  var rig = Rig { machine: machine_for(source, ["fast", "slow"]) }
+  rig.raise_at(2, 1)
+  rig.raise_at(3, 0)
+  rig.raise_at(4, 1)
+  rig.expect_halt(14, [20], [figures(1, 0, false, 0), figures(2, 0, false, 4)])
+  expect rig.interrupts() == [(3, 1), (4, 0), (9, 1)]
+}
+
+test "a handler that drops its return address and jumps away hasn't ended" {
+  source = "nop fetch back: halt tick: from_return drop jump back"
+  var rig = Rig { machine: machine_for(source, ["tick"]) }
+  rig.raise_at(1, 0)
+  rig.raise_at(3, 0)
+  rig.expect_halt(9, [], [figures(1, 0, true, 6)])
+}
+
+test "an interrupt can take the place of a fetch that faulted" {
+  var machine = machine_for("jump end tick: halt end:", ["tick"])
+  expect machine.run_for(10) fails Fault { problem: :bad_address(2), .. }
+  machine.raise(0)
+  machine.run_for(10)
+  expect machine.is_halted and machine.report().lines == [figures(1, 0, false, 0)]
+}
+
 test "case 7: a controller adds up the bytes that it receives" {
   source = """
     idle:    literal done load jump_if_zero idle
