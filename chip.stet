@@ -3,7 +3,7 @@
 //
 // Like that file, this is only for claims, and has to stay apart from the code that it judges.
 import ./program { Effect, PlainStack, Program }
-import ./stackcpu { Config, Counts, Cycle, Fault, Move, Report, StackName, Transfer }
+import ./stackcpu { Config, Counts, Cycle, Fault, LineNumber, Move, Report, StackName, Transfer }
 
 pub spec data Registers { size: Int, margin: Int, held: Int = 0 }
 
@@ -144,6 +144,37 @@ pub spec fn Chip.next(self) -> Chip {
   moved = match cycle {
     :stalled(_, transfer) => @after_transfer(transfer)
     :ran(_, transfer) => @after_operation().after_transfer(transfer)
+  }
+
+  Chip { ..moved, tally: @tally.after(cycle) }
+}
+
+// The chip as an interrupt leaves it, which is what the background hardware looks at.
+spec fn Chip.after_interrupt(self, handler: u32) -> Chip {
+  Chip {
+    ..self,
+    program: @program.interrupted(handler),
+    return_registers: @return_registers.after(@program.interrupt_effect()),
+  }
+}
+
+// What happens in a cycle that's given to an interrupt, which is nothing if that faults.
+pub spec fn Chip.interrupt_cycle(self, line: LineNumber, handler: u32) -> Cycle? {
+  if @program.interrupt_fault(line) is not none { return none }
+  if @return_registers.forced_move(@program.return_stack, @program.interrupt_effect())
+      is some(move) {
+    return :stalled(:interrupt(line), Transfer { stack: :return_stack, move })
+  }
+
+  :ran(:interrupt(line), @after_interrupt(handler).background_transfer())
+}
+
+// The chip after such a cycle.
+pub spec fn Chip.next_interrupted(self, line: LineNumber, handler: u32) -> Chip {
+  cycle = @interrupt_cycle(line, handler) else return self
+  moved = match cycle {
+    :stalled(_, transfer) => @after_transfer(transfer)
+    :ran(_, transfer) => @after_interrupt(handler).after_transfer(transfer)
   }
 
   Chip { ..moved, tally: @tally.after(cycle) }

@@ -1,4 +1,5 @@
 // One interrupt line: its handler, the request that's waiting on it, and its figures.
+import ./controller { PlainLine }
 import ./stackcpu { count }
 
 pub const max_lines = 8
@@ -62,4 +63,15 @@ pub fn Line.report(self, now: Time) -> LineReport {
 
 fn Line.longest_wait_by(self, now: Time) -> Int {
   if @raised_at is some(raised_at) { max(@longest_wait, now - raised_at) } else { @longest_wait }
+}
+
+pub spec fn Line.as_plain(self) -> PlainLine {
+  PlainLine {
+    handler: @handler,
+    raised_at: @raised_at,
+    depth_before: @depth_before,
+    taken: @taken,
+    missed: @missed,
+    longest_wait: @longest_wait,
+  }
 }

@@ -3,7 +3,7 @@
 //
 // This is only for claims, and is never compiled. Keep it apart from the code that it judges: it
 // takes only the names of the operations and their opcodes from there.
-import ./stackcpu { Config, Fault, Op, Operation, Problem, StackName }
+import ./stackcpu { Config, Fault, LineNumber, Op, Operation, Problem, StackName }
 
 pub spec data PlainStack {
   entries: List<u32> = [],  // From the bottom up.
@@ -76,7 +76,7 @@ pub spec fn Program.bus_address(self) -> u32? {
   }
 }
 
-spec fn Program.word_at(self, address: u32) -> u32 { @memory.get(address) else 0 }
+pub spec fn Program.word_at(self, address: u32) -> u32 { @memory.get(address) else 0 }
 
 spec fn effect(taken: Int, left: [u32]) -> Effect { Effect { taken, left } }
 
@@ -182,6 +182,10 @@ pub spec fn Program.next(self) -> Program {
 // An interrupt pushes the counter on the return stack.
 pub spec fn Program.interrupt_effect(self) -> Effect { effect(0, [@counter]) }
 
+pub spec fn Program.interrupt_fault(self, line: LineNumber) -> Fault? {
+  @fault_of(:interrupt(line), try @return_stack.problem(@interrupt_effect(), :return_stack))
+}
+
 // The program after an interrupt, which ends the word and goes to a handler.
 pub spec fn Program.interrupted(self, handler: u32) -> Program {
   Program {
@@ -190,6 +194,12 @@ pub spec fn Program.interrupted(self, handler: u32) -> Program {
     slot: 6,
     return_stack: @return_stack.after(@interrupt_effect()),
   }
+}
+
+// The program after its caller has written a word, which is refused if it's outside memory.
+pub spec fn Program.written(self, address: Int, value: u32) -> Program {
+  if not 0 <= address < @memory.size { return self }
+  Program { ..self, memory: @memory.with_item_at(address, value) }
 }
 
 // The program after this many operations, or as it was when it halted or faulted.

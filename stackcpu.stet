@@ -9,6 +9,7 @@ pub module
 import system
 import ./assembler
 import ./chip { Chip, Tally }
+import ./controller { Controller }
 import ./isa { slots_per_word }
 import ./line as lines { Line, max_lines }
 import ./program { Program }
@@ -149,6 +150,7 @@ pub type Machine {
   claim 0 <= @slot <= slots_per_word
   claim @queue == (@word & 0xffff_fffc) <<% (5 * @slot)
 
+  claim @counts.fetches >= 0 and @counts.operations >= 0 and @counts.stalls >= 0
   claim @lines.size <= max_lines
 
   // `raise` has checked that a waiting request's mask can be read.
@@ -192,15 +194,21 @@ pub fn run(take words: List<u32>, max_cycles: Size, config: Config = Config {}) 
   spec end = start.after(max_cycles)
 
   require words.size <= u32.max_value()
-  claim never panics except [count]
+  claim never panics except [count, Counts.cycles]
   claim terminates
 
   // It reports a program that halts in time, and otherwise its fault, or that the cycles ran out.
   claim succeeds == end.program.is_halted
   claim if succeeds { end.is_told_by(result) }
+  claim if succeeds {
+    result.lines.size == config.handlers.size
+      and every line in result.lines { line == LineReport {} }
+  }
+
   claim if start.fault_within(max_cycles) is some(fault) { fails Fault(f) and f == fault }
   claim if fails and start.fault_within(max_cycles) is none { fails OutOfCycles }
 
+  proof controller.stays_quiet(Controller.start(words, config), max_cycles)
   var machine = Machine(words, config)
   machine.run_for(max_cycles)
   if not machine.is_halted { fail OutOfCycles { max_cycles } }
@@ -211,6 +219,7 @@ pub fn run(take words: List<u32>, max_cycles: Size, config: Config = Config {}) 
 pub inline fn Machine.new(take words: List<u32>, config: Config = Config {}) -> Machine {
   require words.size <= u32.max_value()
   claim result.as_chip() == Chip.start(old words, config)
+  claim result.as_controller() == Controller.start(old words, config)
 
   Machine {
     memory: words,
@@ -223,7 +232,7 @@ pub inline fn Machine.new(take words: List<u32>, config: Config = Config {}) -> 
 
 // Returns the results so far, and what they cost.
 pub inline fn Machine.report(self) -> Report {
-  claim @as_chip().is_told_by(result)
+  claim @as_controller().is_told_by(result)
 
   Report {
     results: @data_stack.entries(),
@@ -247,6 +256,7 @@ pub fn Machine.write(edit self, address: Int, value: u32) fails Refusal {
 
   claim if succeeds { @memory == before.memory.with_item_at(address, value) }
   claim identical(self, Machine { ..before, memory: @memory })
+  claim @as_controller() == before.as_controller().written(address, value)
 
   if not 0 <= address < @memory.size { fail :write_outside_memory(address) }
   @memory[address] = value
@@ -255,6 +265,13 @@ pub fn Machine.write(edit self, address: Int, value: u32) fails Refusal {
 // Raises an interrupt line between cycles, with no cycle and no bus. Its request waits until it's
 // taken, and raising the line again meanwhile counts as a miss.
 pub fn Machine.raise(edit self, line: Int) fails Refusal {
+  spec before = old self
+
+  claim never panics except [count, Counts.cycles]
+  claim succeeds == before.as_controller().accepts(line)
+  claim if fails { identical(self, before) }
+  claim @as_controller() == before.as_controller().raised(line)
+
   if not 0 <= line < @lines.size { fail :no_such_line(line) }
   handler = @lines[line].handler
   if handler >= @memory.size { fail :handler_outside_memory(handler) }
@@ -273,8 +290,15 @@ pub fn Machine.next_op(self) -> Operation? {
 
 // Returns the line of the most urgent request that's due, if the next cycle would be a fetch.
 inline fn Machine.line_to_take(self) -> LineNumber? {
+  proved require not @is_halted
+  claim result == @as_controller().line_to_take()
+
   if @queued_op() != :fetch { return none }
   for number, line in @lines {
+    invariant every earlier in 0..number {
+      not @lines[earlier].is_being_handled() and not @as_controller().is_due(earlier)
+    }
+
     if line.is_being_handled() { break }
     if line.is_waiting() and @is_enabled(u8(number)) { return u8(number) }
   }
@@ -284,6 +308,7 @@ inline fn Machine.line_to_take(self) -> LineNumber? {
 
 fn Machine.is_enabled(self, line: LineNumber) -> Bool {
   proved require line < @lines.size and @lines[line].is_waiting()
+  claim result == @as_controller().is_enabled(line) by { cases line }
 
   mask = @mask_address else return true
   (@memory[mask] >> line) & 1 == 1
@@ -298,18 +323,47 @@ fn Machine.queued_op(self) -> Op {
 
 // Runs this many more cycles, or fewer if the machine halts or faults.
 pub fn Machine.run_for(edit self, cycles: Size) fails Fault {
+  spec start = (old self).as_controller()
+
+  claim never panics except [count, Counts.cycles]
+  claim terminates
+
+  // It goes through the same cycles as `step` does, and meets the same fault.
+  claim @as_controller() == start.after(cycles)
+  claim if succeeds { start.fault_within(cycles) is none }
+  claim if fails fault { start.fault_within(cycles) == fault }
+
+  proof if start.is_quiet() { controller.stays_quiet(start, cycles) }
   if @is_quiet() { @run_opcodes(cycles) } else { @run_with_lines(cycles) }
 }
 
 fn Machine.run_with_lines(edit self, cycles: Size) {
+  spec start = (old self).as_controller()
+
+  claim never panics except [count, Counts.cycles]
+  claim terminates
+  claim @as_controller() == start.after(cycles)
+  claim if succeeds { start.fault_within(cycles) is none }
+  claim if fails fault { start.fault_within(cycles) == fault }
+
+  proof if start.cycle() is none { controller.stops_at(start, 0, cycles) }
   if @is_halted { return }
-  for _ in 0..cycles {
-    if @advance() is :ran(:opcode(:halt), _) { break }
+  for done in 0..cycles {
+    invariant not @is_halted and @as_controller() == start.after(done)
+    invariant start.fault_within(done) is none
+
+    proof if start.after(done).cycle() is none { controller.stops_at(start, done, cycles) }
+    if @advance() is :ran(:opcode(:halt), _) {
+      proof controller.stops_at(start, done + 1, cycles)
+      break
+    }
   }
 }
 
 // Whether no request is waiting and no handler is running. Only a raise can end that.
 fn Machine.is_quiet(self) -> Bool {
+  claim result == @as_controller().is_quiet()
+
   @lines.all(line => not line.is_waiting() and not line.is_being_handled())
 }
 
@@ -319,8 +373,6 @@ fn Machine.run_opcodes(edit self, cycles: Size) fails Fault {
 
   claim never panics except [count]
   claim terminates
-
-  // It goes through the same cycles as `step` does, and meets the same fault.
   claim @as_chip() == start.after(cycles)
   claim if succeeds { start.fault_within(cycles) is none }
   claim if fails fault { start.fault_within(cycles) == fault }
@@ -344,7 +396,7 @@ pub fn Machine.step(edit self) -> Cycle? fails Fault {
   spec before = old self
   spec is_interrupt = before.next_op() is some(:interrupt(_))
 
-  claim never panics except [count]
+  claim never panics except [count, Counts.cycles]
   claim if fails or before.is_halted { identical(self, before) }
   claim if fails { before.has_problem() }
   claim if succeeds { (result is none) == before.is_halted }
@@ -368,6 +420,12 @@ pub fn Machine.step(edit self) -> Cycle? fails Fault {
   claim if not is_interrupt { @as_chip() == before.as_chip().next() }
   claim if not is_interrupt and succeeds { result == before.as_chip().cycle() }
   claim if not is_interrupt { fails == (before.as_chip().fault() is not none) }
+
+  // It takes requests, and ends their handlers, just when the rules for the lines say.
+  claim @as_controller() == before.as_controller().next()
+  claim if succeeds { result == before.as_controller().cycle() }
+  claim if succeeds { before.as_controller().fault() is none }
+  claim if fails fault { before.as_controller().fault() == fault }
 
   // Whatever is spilled or filled, no entry beneath the operation's operands changes.
   claim @data_stack.agrees_with(
@@ -431,25 +489,52 @@ pub fn Machine.step(edit self) -> Cycle? fails Fault {
   claim @data_stack.deepest == max(before.data_stack.deepest, @data_stack.depth)
   claim @return_stack.deepest == max(before.return_stack.deepest, @return_stack.depth)
 
+  proof unfold before.as_controller().next()
+  proof unfold before.as_chip().next()
+  proof unfold before.as_chip().cycle()
   if @is_halted { none } else { @advance() }
 }
 
 // Runs one cycle, which may begin a handler or end some.
 inline fn Machine.advance(edit self) -> Cycle {
   proved require not @is_halted
+  spec before = (old self).as_controller()
+  claim if fails fault { before.fault() == fault and identical(self, old self) }
+  claim if succeeds {
+    before.cycle() == result and @as_controller() == before.next()
+  }
+
+  claim if succeeds { @is_halted == (result is :ran(:opcode(:halt), _)) }
 
   if @line_to_take() is some(line) { return @interrupt(line) }
   cycle = @dispatch()
-  if cycle is :ran(:opcode(:exit), _) {
-    for edit line in @lines { line.note_exit(@return_stack.depth) }
-  }
-
+  if cycle is :ran(:opcode(:exit), _) { @end_handlers() }
   cycle
+}
+
+inline fn Machine.end_handlers(edit self) {
+  spec before = (old self).as_controller().lines
+  claim @as_controller().lines == before.map(line => line.after_exit(@return_stack.depth))
+  claim identical(self, Machine { ..old self, lines: @lines })
+
+  for number in 0..@lines.size {
+    invariant @lines.size == before.size and every i in 0..@lines.size {
+      @lines[i].as_plain()
+        == if i < number { before[i].after_exit(@return_stack.depth) } else { before[i] }
+    }
+
+    @lines[number].note_exit(@return_stack.depth)
+  }
 }
 
 // Runs a cycle that calls a line's handler, or stalls for room to do so.
 fn Machine.interrupt(edit self, line: LineNumber) -> Cycle {
-  proved require line == @line_to_take() and not @is_halted
+  proved require not @is_halted and line == @as_controller().line_to_take()
+  spec before = (old self).as_controller()
+  claim if fails fault { before.fault() == fault and identical(self, old self) }
+  claim if succeeds { before.cycle() == result and not @is_halted }
+  claim if succeeds { @as_chip() == before.next().chip }
+  claim if succeeds { @as_controller() == before.next() }
 
   operation = Operation.interrupt(line)
   if @return_stack.obstacle(0, 1) is some(obstacle) {
@@ -746,6 +831,15 @@ internal spec fn Machine.as_chip(self) -> Chip {
     data_registers: @data_stack.as_registers(),
     return_registers: @return_stack.as_registers(),
     tally: Tally.of(@counts),
+  }
+}
+
+// The machine with its lines.
+internal spec fn Machine.as_controller(self) -> Controller {
+  Controller {
+    chip: @as_chip(),
+    lines: @lines.map(line => line.as_plain()),
+    mask_address: @mask_address,
   }
 }
 
