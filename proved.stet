@@ -94,7 +94,7 @@ spec fn is_sound(registers: Registers) -> Bool {
     and 0 <= registers.held <= registers.size
 }
 
-spec fn has_sound_registers(chip: Chip) -> Bool {
+internal spec fn has_sound_registers(chip: Chip) -> Bool {
   is_sound(chip.data_registers) and is_sound(chip.return_registers)
 }
 
@@ -104,14 +104,14 @@ spec fn moves_needed(registers: Registers, effect: Effect) -> Int {
 }
 
 // How many more cycles the next operation can stall for.
-spec fn wait(chip: Chip) -> Int {
+internal spec fn wait(chip: Chip) -> Int {
   opaque
 
   moves_needed(chip.data_registers, chip.program.data_effect())
     + moves_needed(chip.return_registers, chip.program.return_effect())
 }
 
-proof fn waits_less(chip: Chip) {
+internal proof fn waits_less(chip: Chip) {
   require has_sound_registers(chip)
   claim 0 <= wait(chip) <= 3
   claim has_sound_registers(chip.next())
