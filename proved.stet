@@ -67,7 +67,7 @@ proof fn follows_its_program(chip: Chip, cycles: Int) {
   if cycles > 0 { follows_its_program(chip, cycles - 1) }
 }
 
-proof fn ends_as_its_program(chip: Chip, cycles: Int) {
+internal proof fn ends_as_its_program(chip: Chip, cycles: Int) {
   require cycles >= 0
   claim if chip.after(cycles).program.has_stopped() {
     chip.after(cycles).program == chip.program.after(cycles)
@@ -79,7 +79,7 @@ proof fn ends_as_its_program(chip: Chip, cycles: Int) {
   stays_stopped(chip.program, progress(chip, cycles), cycles)
 }
 
-proof fn stays_stopped(program: Program, stopped_at: Int, later: Int) {
+internal proof fn stays_stopped(program: Program, stopped_at: Int, later: Int) {
   require 0 <= stopped_at <= later
   claim if program.after(stopped_at).has_stopped() {
     program.after(later) == program.after(stopped_at)
