@@ -1,5 +1,6 @@
-// Times the processor on three kinds of work, and the assembler on a long source.
-import stackcpu { Config, StackShape }
+// Times the processor on three kinds of work and with interrupts, and the assembler on a long
+// source.
+import stackcpu { Config, Machine, StackShape }
 
 // Arithmetic that stays in the registers.
 const xorshift = """
@@ -30,7 +31,28 @@ fn time_run(name: Str, source: Str, shape: StackShape) {
   words = stackcpu.assemble(source)
   start = Clock.monotonic()
   report = stackcpu.run(words, 1 << 40, Config { data_stack: shape, return_stack: shape })
-  elapsed = Clock.monotonic() - start
+  print_rate(name, report, Clock.monotonic() - start)
+}
+
+// All eight lines are raised after each `gap` cycles, and the mask keeps line 7 waiting throughout.
+fn time_interrupts(gap: Size) {
+  assembly = stackcpu.assemble_with_labels(fibonacci + " tick: exit mask: .word 0x7f")
+  config = Config {
+    handlers: List.filled(8, assembly.labels["tick"]),
+    mask_address: assembly.labels["mask"],
+  }
+
+  var machine = Machine(assembly.words, config)
+  start = Clock.monotonic()
+  while not machine.is_halted {
+    for line in 0..8 { machine.raise(line) }
+    machine.run_for(gap)
+  }
+
+  print_rate("fibonacci, raised every {gap} cycles", machine.report(), Clock.monotonic() - start)
+}
+
+fn print_rate(name: Str, report: stackcpu.Report, elapsed: Duration) {
   cycles = report.counts.cycles()
   rate = F64(cycles) / elapsed.float_seconds() / 1e6
   Console.print("{name}: {report.results} in {cycles} cycles, {rate.to_fixed(0)} million a second")
@@ -53,5 +75,7 @@ fn main() {
   time_run("fibonacci", fibonacci, StackShape {})
   time_run("fibonacci, 3 registers", fibonacci, StackShape { registers: 3, margin: 0 })
   time_run("deep sum", deep_sum, StackShape { max_depth: 1 << 30 })
+  time_interrupts(100)
+  time_interrupts(1_000_000)
   time_assembly(1_000_000)
 }
