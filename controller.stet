@@ -192,3 +192,17 @@ pub proof fn stops_at(controller: Controller, stopped_at: Int, later: Int) {
 
   if stopped_at < later { stops_at(controller, stopped_at, later - 1) }
 }
+
+// A run can be split in two.
+pub proof fn goes_on_from(controller: Controller, first: Int, more: Int) {
+  spec middle = controller.after(first)
+
+  require first >= 0, more >= 0
+
+  claim middle.after(more) == controller.after(first + more)
+  claim if more > 0 {
+    middle.fault_within(more) == controller.fault_within(first + more)
+  }
+
+  if more > 0 { goes_on_from(controller, first, more - 1) }
+}

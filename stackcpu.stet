@@ -337,6 +337,7 @@ pub fn Machine.run_for(edit self, cycles: Size) fails Fault {
   if @is_quiet() { @run_opcodes(cycles) } else { @run_with_lines(cycles) }
 }
 
+// This is `run_for` at about half the speed, so it hands over once the lines are quiet.
 fn Machine.run_with_lines(edit self, cycles: Size) {
   spec start = (old self).as_controller()
 
@@ -353,9 +354,18 @@ fn Machine.run_with_lines(edit self, cycles: Size) {
     invariant start.fault_within(done) is none
 
     proof if start.after(done).cycle() is none { controller.stops_at(start, done, cycles) }
-    if @advance() is :ran(:opcode(:halt), _) {
-      proof controller.stops_at(start, done + 1, cycles)
-      break
+    match @advance() {
+      :ran(:opcode(:halt), _) => {
+        proof controller.stops_at(start, done + 1, cycles)
+        break
+      }
+      :ran(:opcode(:exit), _) if @is_quiet() => {
+        left = cycles - done - 1
+        proof controller.goes_on_from(start, done + 1, left)
+        proof controller.stays_quiet(start.after(done + 1), left)
+        return @run_opcodes(left)
+      }
+      else => {}
     }
   }
 }

@@ -34,9 +34,9 @@ fn time_run(name: Str, source: Str, shape: StackShape) {
   print_rate(name, report, Clock.monotonic() - start)
 }
 
-// All eight lines are raised after each `gap` cycles, and the mask keeps line 7 waiting throughout.
-fn time_interrupts(gap: Size) {
-  assembly = stackcpu.assemble_with_labels(fibonacci + " tick: exit mask: .word 0x7f")
+// All eight lines are raised after each `gap` cycles. A line that's masked waits throughout.
+fn time_interrupts(gap: Size, mask: u32) {
+  assembly = stackcpu.assemble_with_labels("{fibonacci} tick: exit mask: .word {mask}")
   config = Config {
     handlers: List.filled(8, assembly.labels["tick"]),
     mask_address: assembly.labels["mask"],
@@ -49,7 +49,8 @@ fn time_interrupts(gap: Size) {
     machine.run_for(gap)
   }
 
-  print_rate("fibonacci, raised every {gap} cycles", machine.report(), Clock.monotonic() - start)
+  name = "fibonacci, raised every {gap} cycles, mask 0x{mask.hex(2)}"
+  print_rate(name, machine.report(), Clock.monotonic() - start)
 }
 
 fn print_rate(name: Str, report: stackcpu.Report, elapsed: Duration) {
@@ -75,7 +76,8 @@ fn main() {
   time_run("fibonacci", fibonacci, StackShape {})
   time_run("fibonacci, 3 registers", fibonacci, StackShape { registers: 3, margin: 0 })
   time_run("deep sum", deep_sum, StackShape { max_depth: 1 << 30 })
-  time_interrupts(100)
-  time_interrupts(1_000_000)
+  time_interrupts(100, mask: 0xff)
+  time_interrupts(1_000_000, mask: 0xff)
+  time_interrupts(1_000_000, mask: 0x7f)
   time_assembly(1_000_000)
 }
