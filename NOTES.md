@@ -4,7 +4,7 @@
 There are none.
 
 ## Rules that must always hold
-1. Spilling never changes what my program pops, however few registers there are and whenever the background hardware runs. The one exception is that stalls can move the place in my program where an event between cycles lands, and so where a request is taken.
+1. Spilling never changes what my program pops, however few registers there are and whenever the background hardware runs. But stalls can move the place in my program where a write lands or a request is taken, so designs that I write to or interrupt may differ in their results.
 2. The bus carries at most one word in a cycle, and background work only gets it in a cycle whose operation doesn't use it. So a fetch, literal, load or store whose registers are ready runs at once, unless an interrupt takes the fetch's place. What the background hardware moved earlier can still leave the registers unready, and then rule 3 applies.
 3. My program stalls only when a stack's registers have no room for its next operation's result, or hold fewer entries than it needs, and a stall always ends. That's what SPEC.md means by a "full or empty stack", so `add` stalls with one entry in the registers and the other in memory.
 4. A short jump replaces only the address bits that fit in its word. It keeps the other bits of the program counter, which by then points past the jump's word and any literals that the word has used.
@@ -17,7 +17,6 @@ There are none.
 11. Each raise that isn't refused is taken once, missed or still waiting.
 12. A request that stays the most urgent one due waits at most 25 more cycles.
 13. A write or a raise takes no cycle and no bus, and one that's refused changes nothing.
-14. A design with no lines pays nothing for interrupts, in cycles or in speed.
 
 ## Other rules
 - A `store` or a write to the word that's running doesn't change its remaining slots, but does change a literal that hasn't been read yet.

@@ -1,6 +1,6 @@
 # stackcpu
 
-A cycle-accurate, two-stack processor that packs six five-bit opcodes into each 32-bit word. The tops of its data and return stacks are in a few registers, and background hardware moves older entries to and from memory while the bus is idle. You give it words, and get the results, the stalls and the deepest that each stack went.
+A cycle-accurate, two-stack processor that packs six five-bit opcodes into each 32-bit word. The tops of its data and return stacks are in a few registers, and background hardware moves older entries to and from memory while the bus is idle. You give it words, and get the results, the stalls and the deepest that each stack went. You can also feed it input, interrupt it, and learn how late it answers.
 
 Add it to a program with `stet add PATH/TO/THIS/FOLDER local/stackcpu`.
 
@@ -22,16 +22,19 @@ fn main() {
 
 | Call | What it does |
 |-|-|
-| `run(words, max_cycles, config)` | Runs to a `halt`, and returns a `Report`: the data stack as `results`, `counts`, `deepest_data` and `deepest_return`. It fails with a `Fault` or `OutOfCycles`. |
+| `run(words, max_cycles, config)` | Runs to a `halt` without raising any line, and returns a `Report`: the data stack as `results`, `counts`, `deepest_data`, `deepest_return` and `lines`. It fails with a `Fault` or `OutOfCycles`. |
 | `Machine(words, config)` | Makes a machine that you drive yourself. Read its `memory`, `counter`, `is_halted` and `report()` at any time, even after a fault. |
 | `machine.step()` | Runs one cycle, and says what ran or stalled and which entry was moved. It returns none after a `halt`. |
-| `machine.next_op()` | Returns the operation that the next cycle will run, stall on or fault on. It returns none exactly when the machine has halted, so after a fault it's still the operation that faulted. |
+| `machine.next_op()` | Returns the operation that the next cycle will run, stall on or fault on, unless you write or raise first. It returns none exactly when the machine has halted, so after a fault it's still the operation that faulted. |
 | `machine.run_for(cycles)` | Runs up to that many cycles, at full speed. |
 | `machine.write(address, value)` | Writes a word of memory between cycles, with no cycle and no bus. It fails with a `Refusal` if the address is outside memory, and then changes nothing. |
+| `machine.raise(line)` | Raises an interrupt line between cycles, with no cycle and no bus. It fails with a `Refusal` if the design lacks the line, or its handler or the mask is outside memory, and then changes nothing. |
 | `assemble(source, max_words)` | Packs text into words, or fails with an `AssemblyError` that names the line. Without `max_words` it has no limit of its own, so set that for text that you don't trust, since one `.zeros` can ask for gigabytes. `stet check` warns a server that leaves it out. |
 | `assemble_with_labels(source, max_words)` | Does the same, and returns an `Assembly`: the `words`, and `labels`, a map from each label's name to its address. |
 
-`config` may be left out. It has a `StackShape` for `data_stack` and another for `return_stack`:
+`next_op`, `step` and a `Fault` each name an `Operation`, which is `:opcode(op)` or `:interrupt(line)`.
+
+`config` may be left out. It has `handlers` and `mask_address`, which are under Interrupts below, and a `StackShape` for `data_stack` and another for `return_stack`:
 
 | Field | Default | Meaning |
 |-|-|-|
@@ -41,7 +44,7 @@ fn main() {
 
 **A margin can add stalls as well as save them.** The background hardware doesn't look ahead, so it may spill an entry that's about to be needed, or fill a register that's about to be pushed into. With 4 data registers, `7 0 8 0 nop nop store store halt` has no stalls at margin 0. At margin 2 the `nop`s spill two entries, and the second `store` stalls twice to get them back. So try your own programs at each margin, including 0.
 
-demo/main.stet traces the bus through a short program, and compares six designs on a recursive one. bench/main.stet times the package, which runs about 270 million cycles a second on a 2 GHz Xeon. Build either as in `stet build demo/main.stet -o tmp/demo`.
+demo/main.stet traces the bus through a short program, and compares six designs on a recursive one. bench/main.stet times the package, which runs about 270 million cycles a second on a 2 GHz Xeon, and about half that while a request is waiting or a handler is running. Build either as in `stet build demo/main.stet -o tmp/demo`.
 
 ## The processor
 The words that you provide are all of the program's memory, addressed by word, and it starts at address 0. Spilled entries use the same bus, but have no address that a program can name.
@@ -80,6 +83,58 @@ Each operation takes one cycle, and the bus carries one word in a cycle. It goes
 
 In 1 and 3, the data stack goes before the return stack. An address outside memory, an underflow and an overflow are faults. A cycle that faults changes nothing, and isn't counted.
 
+## Interrupts
+This controller idles until it's told that it's done, and its handler adds up the bytes that it receives.
+
+```stet
+import local/stackcpu { Config, Machine }
+
+const source = """
+  idle:    literal done load jump_if_zero idle
+           literal sum load halt
+  receive: literal port load literal sum load add literal sum store exit
+  port: .word 0
+  sum:  .word 0
+  done: .word 0
+  """
+
+fn main() {
+  assembly = stackcpu.assemble_with_labels(source)
+  labels = assembly.labels
+  var machine = Machine(assembly.words, Config { handlers: [labels["receive"]] })
+  for byte in [u8(3), 4, 5] {
+    machine.run_for(50)
+    machine.write(labels["port"], byte)
+    machine.raise(0)
+  }
+
+  machine.run_for(50)
+  machine.write(labels["done"], 1)
+  machine.run_for(50)
+
+  // [12] in 209 cycles: 3 taken, 0 missed, and a longest wait of 3
+  report = machine.report()
+  line = report.lines[0]
+  Console.print(
+    "{report.results} in {report.counts.cycles()} cycles: "
+      + "{line.taken} taken, {line.missed} missed, and a longest wait of {line.longest_wait}"
+  )
+}
+```
+
+| Field of `Config` | Default | Meaning |
+|-|-|-|
+| `handlers` | No lines | Up to 8 handler addresses, one for each line. Line 0 is the most urgent. |
+| `mask_address` | none | Line n is enabled while bit n (value 2^n) of this word of memory is 1. Looking at it uses no bus. With none, every line is enabled. |
+
+- **Waiting.** A raised line has a request waiting until it's taken, even while it's disabled. Raising it again meanwhile is a miss, and the first request goes on waiting. A halt is final, so requests then just wait.
+- **Taking.** A request is due if its line is enabled, and is more urgent than that of every handler that has begun and not ended. Whenever the next cycle would be a fetch, the most urgent due request is taken instead. That's decided afresh each cycle, also after a stall.
+- **The interrupt** takes one cycle, and counts as an operation. It ends the word, pushes the counter on R, and sets the counter to the handler's address. It leaves the bus to the background hardware. It stalls or overflows just as `call` would, and until it runs the request is still waiting.
+- **Ending.** A handler ends at the first `exit` that leaves R no deeper than it was before its interrupt. One `exit` may end several.
+- **The report's `lines`** give each line's `taken`, `missed`, `is_waiting` and `longest_wait`. A wait is the cycles from the raise up to, but not including, the one in which the interrupt runs. A request that's still waiting counts with its wait so far.
+
+Stalls can move the place where a write lands or a request is taken, so interrupted designs may differ in their results.
+
 ## Assembly
 Tokens are separated by spaces or lines, and `;` starts a comment. A line ends with LF, with CR LF, or with a CR that no LF follows, and with nothing else. One source may mix them, and each ends a comment and counts toward the line that an error names.
 
@@ -94,9 +149,9 @@ Tokens are separated by spaces or lines, and `;` starts a comment. A line ends w
 | `.zeros 100` | That many words of zeros |
 
 ## What's proved
-The claims compare the machine with two definitions that are never compiled. program.stet is the table of operations above, on plain lists with no registers. chip.stet adds the rules for the bus. For any memory of fewer than 2^32 words, and any shape of the stacks:
+The claims compare the machine with three definitions that are never compiled. program.stet is the table of operations above, on plain lists with no registers. chip.stet adds the rules for the bus, and controller.stet those for the lines. For any memory of fewer than 2^32 words, and any design:
 - Each operation leaves the stacks, memory and counter just as program.stet says, however many entries are in registers. A stall, a spill or a fill changes nothing that the program can see.
-- Memory changes only by a `store`, and only at its address.
+- Memory changes only by a `store` or a `write`, and only at its address.
 - A conditional jump is taken exactly when its stack says so. A jump that's taken replaces just the bits of the counter that lie below its slot.
 - A cycle moves at most one entry, and none if it runs a fetch, literal, load or store. Stalls and background moves happen exactly when chip.stet says, and the transfer that `step` reports is the one that was made.
 - An operation runs as soon as the registers are ready for it, and stalls for at most three cycles before it runs or faults.
@@ -105,12 +160,19 @@ The claims compare the machine with two definitions that are never compiled. pro
 - A bad address, an underflow or an overflow is always a fault, and nothing else is. The fault names the right problem and operation, and the last word that was fetched if there was one. It changes nothing.
 - `next_op` names the operation that the next `step` runs, stalls on or faults on, and returns none exactly when the machine has halted.
 - `run_for` goes through the same cycles as calls of `step`, and meets the same fault. `run` returns the report of those cycles if the program halts within `max_cycles`, its fault if it meets one by then, and otherwise `OutOfCycles`.
-- The results or the fault that `run` reports are those of the program with no registers. So two designs with the same `max_depth`s that both halt give the same results and the same deepest figures.
+- The results or the fault that `run` reports are those of the program with no registers. So two designs with the same `max_depth`s that both halt under `run` give the same results and the same deepest figures.
 - If a program halts after n operations and fetches, `run` doesn't fail when `max_cycles` is 4n or more.
-- `step`, `run_for` and `run` don't panic, short of running out of memory or counting 2^63 cycles.
+- `step`, `run_for`, `run`, `write` and `raise` don't panic, short of running out of memory or counting to 2^63.
 
-`assemble` always ends, and never returns more than `max_words`, or more words than a machine can hold.
+And through any steps, writes and raises:
+- Requests are taken, and handlers end, exactly when controller.stet says, and each line's figures are the ones that it gives.
+- A write or a raise is refused exactly when the table of calls says, and then changes nothing. Otherwise a write changes only its word, and a raise only its line. Which `Refusal` a raise gives is only tested.
+- Each raise that isn't refused is taken once, missed or still waiting.
+- A request that stays the most urgent one due waits at most 25 more cycles.
+- Tidy handlers don't change the results. Choose any addresses that the program, run alone, doesn't fetch or read, and write only to those. Say that each outermost handler, with any that interrupted it, reaches the `exit` that ends it with both stacks as it found them, and with memory changed only at those addresses. Then a run that halts outside a handler has the results that `run` gives, whenever lines were raised.
 
-The two definitions were written from this page, and no proof can show that they match it. They also take each operation's opcode from the code. So tests run hand-packed examples, and compare generated programs, cycle by cycle, with a separate plain model (tests/model.tests). The rest of the assembler is only tested: which words it makes, which text it refuses, and that it doesn't panic. tests/reading_back.tests reads generated programs back from their words, and tests/line_endings.tests assembles generated lines with mixed endings. The text of each error and the defaults of a `StackShape` are only tested too.
+`assemble` and `assemble_with_labels` always end, and never return more than `max_words`, or more words than a machine can hold.
 
-A `StackShape` outside its limits, or a memory of 2^32 words or more, is checked at run time and panics.
+The three definitions were written from this page, and no proof can show that they match it. They also take each operation's opcode from the code. So tests run hand-packed examples, and compare generated programs, cycle by cycle, with a separate plain model (tests/model.tests), with and without writes and raises. tests/transparency.tests interrupts generated programs with tidy handlers. The rest of the assembler is only tested: which words it makes, the labels' addresses, which text it refuses, and that it doesn't panic. tests/reading_back.tests reads generated programs back from their words, and tests/line_endings.tests assembles generated lines with mixed endings. The text of each error and the defaults of a `Config` are only tested too.
+
+A `StackShape` outside its limits, more than 8 handlers, or a memory of 2^32 words or more, is checked at run time and panics.
