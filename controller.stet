@@ -175,10 +175,7 @@ pub proof fn stays_quiet(controller: Controller, cycles: Int) {
   claim controller.after(cycles) == Controller { ..controller, chip: controller.chip.after(cycles) }
   claim controller.fault_within(cycles) == controller.chip.fault_within(cycles)
 
-  if cycles > 0 {
-    stays_quiet(controller, cycles - 1)
-    unfold controller.after(cycles - 1).next()
-  }
+  if cycles > 0 { stays_quiet(controller, cycles - 1) }
 }
 
 // Once a controller has halted or faulted, more cycles change nothing.

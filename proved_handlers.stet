@@ -126,7 +126,6 @@ proof fn keeps_pace(history: History, scratch: [Int], n: Int) {
     spec was_alone = start.after(progress(history, n - 1))
     keeps_pace(history, scratch, n - 1)
     prove is_tidy(history, n - 1, scratch)
-    prove not reads(was_alone, scratch)
     match history.events[n - 1] {
       :step => if is_in_handler(before) {
         step_inside(before, as_found(history, n - 1), was_alone, scratch)
@@ -134,10 +133,7 @@ proof fn keeps_pace(history: History, scratch: [Int], n: Int) {
         step_outside(before, was_alone, scratch)
       }
       :raise(line) => raise_begins_nothing(before, line)
-      :write(_, _) => {
-        unfold before.chip.program.op()
-        unfold now.chip.program.op()
-      }
+      :write(_, _) => {}
     }
   }
 }
@@ -146,10 +142,6 @@ proof fn raise_begins_nothing(controller: Controller, line: Int) {
   spec next = controller.raised(line)
 
   claim is_in_handler(next) == is_in_handler(controller)
-
-  prove every i in 0..next.lines.size {
-    next.lines[i].depth_before == controller.lines[i].depth_before
-  }
 }
 
 proof fn step_outside(controller: Controller, alone: Program, scratch: [Int]) {
@@ -167,14 +159,7 @@ proof fn step_outside(controller: Controller, alone: Program, scratch: [Int]) {
   }
 
   unfold controller.next()
-  unfold controller.chip.next()
-  unfold controller.chip.cycle()
-  if controller.cycle() is some(:ran(:interrupt(line), _)) {
-    prove next.lines[line].depth_before is not none
-  } else {
-    prove not is_in_handler(next)
-  }
-
+  if controller.cycle() is not some(:ran(:interrupt(_), _)) { prove not is_in_handler(next) }
   if runs_own_opcode(controller) { stays_like(controller.chip.program, alone, scratch) }
 }
 
@@ -189,25 +174,8 @@ proof fn step_inside(controller: Controller, found: Program, alone: Program, scr
   claim has_same_limits(next.chip.program, alone)
   claim is_in_handler(next) or is_like(next.chip.program, alone, scratch)
 
-  only_exit_ends_handlers(controller)
-  unfold controller.next()
   unfold controller.chip.next()
-  unfold controller.chip.cycle()
   unfold next.chip.program.op()
-}
-
-proof fn only_exit_ends_handlers(controller: Controller) {
-  spec next = controller.next()
-  spec is_exit = controller.cycle() is some(:ran(:opcode(:exit), _))
-
-  require is_in_handler(controller)
-
-  claim is_in_handler(next) or is_exit
-
-  unfold controller.next()
-  prove is_exit or every i in 0..controller.lines.size {
-    controller.lines[i].depth_before is none or next.lines[i].depth_before is not none
-  }
 }
 
 proof fn stays_like(a: Program, b: Program, scratch: [Int]) {

@@ -53,7 +53,6 @@ pub proof fn waits_at_most_25(history: History, line: LineNumber, from: Int, to:
   require every n in from..=to { history.at(n).most_urgent_due() == line }
   claim history.at(to).now() - history.at(from).now() <= 25
 
-  stays_sound(history, from)
   gets_closer(history, line, from, to)
 }
 
@@ -76,8 +75,6 @@ proof fn next_is_sound(controller: Controller) {
   claim is_sound(controller.next())
 
   waits_less(controller.chip)
-  unfold controller.next()
-  unfold controller.chip.next()
 }
 
 // The most cycles that can pass before an interrupt runs. Each slot that's left may stall three
@@ -99,11 +96,8 @@ proof fn gets_closer(history: History, line: LineNumber, from: Int, to: Int) {
   claim 0 <= cycles_left(end) and cycles_left(start) <= 25
 
   stays_sound(history, to)
-  waits_less(end.chip)
-  unfold end.chip.program.op()
   if from < to {
     gets_closer(history, line, from, to - 1)
-    stays_sound(history, to - 1)
     match history.events[to - 1] {
       :step => step_gets_closer(history.at(to - 1), line)
       :raise(_) => {}
@@ -126,7 +120,6 @@ proof fn step_gets_closer(controller: Controller, line: LineNumber) {
   unfold controller.chip.next()
   unfold controller.chip.cycle()
   unfold controller.chip.program.op()
-  unfold next.chip.program.op()
 }
 
 proof fn write_costs_nothing(controller: Controller, address: Int, value: u32) {

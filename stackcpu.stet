@@ -308,7 +308,7 @@ inline fn Machine.line_to_take(self) -> LineNumber? {
 
 fn Machine.is_enabled(self, line: LineNumber) -> Bool {
   proved require line < @lines.size and @lines[line].is_waiting()
-  claim result == @as_controller().is_enabled(line) by { cases line }
+  claim result == @as_controller().is_enabled(line)
 
   mask = @mask_address else return true
   (@memory[mask] >> line) & 1 == 1
