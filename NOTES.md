@@ -1,13 +1,13 @@
 # Notes
 
 ## Open questions
-There are none.
+- **Should a word repeat while a request is due?** The ticket on repeating makes no exception for one. But a request is only taken in place of a fetch, so `spin: jump spin` would keep it waiting forever, against rule 12. That rule wins: a jump doesn't repeat its word if a request is due when it runs, even if the loop was about to end.
 
 ## Rules that must always hold
-1. Spilling never changes what my program pops, however few registers there are and whenever the background hardware runs. But stalls can move the place in my program where a write lands or a request is taken, so designs that I write to or interrupt may differ in their results.
+1. Spilling never changes what my program pops, however few registers there are and whenever the background hardware runs. But stalls and repeating can move the place in my program where a write lands or a request is taken, so designs that I write to or interrupt may differ in their results.
 2. The bus carries at most one word in a cycle, and background work only gets it in a cycle whose operation doesn't use it. So a fetch, literal, load or store whose registers are ready runs at once, unless an interrupt takes the fetch's place. What the background hardware moved earlier can still leave the registers unready, and then rule 3 applies.
 3. My program stalls only when a stack's registers have no room for its next operation's result, or hold fewer entries than it needs, and a stall always ends. That's what SPEC.md means by a "full or empty stack", so `add` stalls with one entry in the registers and the other in memory.
-4. A short jump replaces only the address bits that fit in its word. It keeps the other bits of the program counter, which by then points past the jump's word and any literals that the word has used.
+4. A short jump replaces only the address bits that fit in its word. It keeps the other bits of the program counter, which by then points past the jump's word and any literals that the word has used. If the jump repeats its word, the counter then steps past that word, as it would for a fetch.
 5. The stalls and the deepest stack that I'm told are exactly what happened.
 6. No words can crash my program or give a made-up answer. A bad address, or a stack that runs out of entries or passes the depth that I allow, is reported as a fault.
 7. Spilled entries share the bus with my program, but have no address that it can name. Its memory changes only by a `store` or by my own write, and only at that address.
@@ -17,9 +17,13 @@ There are none.
 11. Each raise that isn't refused is taken once, missed or still waiting.
 12. A request that stays the most urgent one due waits at most 25 more cycles.
 13. A write or a raise takes no cycle and no bus, and one that's refused changes nothing.
+14. A whole run in one call that halts with repeating off also halts with it on. It has the same results, operations, stalls, background transfers and deepest stacks, and no more fetches.
 
 ## Other rules
 - A `store` or a write to the word that's running doesn't change its remaining slots, but does change a literal that hasn't been read yet.
+- Whether a word repeats is settled when its jump runs. A write or a raise just after that cycle finds the word already running, so it goes round once more.
+- A request that isn't due, because it's disabled or a handler holds it off, doesn't stop a word from repeating.
+- A loop that was interrupted fetches its word when the handler returns, and then repeats it again.
 - If an operation has a problem with both stacks, the fault names the data stack.
 - An operation may stall before it faults, and those stalls are counted.
 - A fault's `address` is that of the last word that was fetched. If none was, it's 0 and `has_fetched` is false. The fault's text then says that memory has no words, or that an interrupt couldn't run before the first fetch.
