@@ -37,6 +37,9 @@ pub data Config {
 
   // Line n is enabled while bit n of this word is 1. With no address, every line is enabled.
   mask_address: u32? = none,
+
+  // Whether a jump that's taken to its own word starts that word again with no fetch.
+  repeating: Bool = false,
 }
 
 pub type StackName = data_stack | return_stack
@@ -143,6 +146,7 @@ pub type Machine {
   return_stack: Stack,
   lines: List<Line>,
   mask_address: u32?,
+  repeating: Bool,
 }
   claim @memory.size <= u32.max_value()
 
@@ -227,6 +231,7 @@ pub inline fn Machine.new(take words: List<u32>, config: Config = Config {}) -> 
     return_stack: Stack(config.return_stack),
     lines: config.handlers.map(handler => Line(handler)),
     mask_address: config.mask_address,
+    repeating: config.repeating,
   }
 }
 
@@ -394,10 +399,13 @@ fn Machine.run_opcodes(edit self, cycles: Size) fails Fault {
     invariant start.fault_within(done) is none
 
     proof if start.after(done).cycle() is none { chip.stops_at(start, done, cycles) }
-    if @dispatch() is :ran(:opcode(:halt), _) {
+    cycle = @dispatch()
+    if cycle is :ran(:opcode(:halt), _) {
       proof chip.stops_at(start, done + 1, cycles)
       break
     }
+
+    if @can_repeat_after(cycle) { @start_word() }
   }
 }
 
@@ -519,7 +527,19 @@ inline fn Machine.advance(edit self) -> Cycle {
   if @line_to_take() is some(line) { return @interrupt(line) }
   cycle = @dispatch()
   if cycle is :ran(:opcode(:exit), _) { @end_handlers() }
+
+  // A request that's due needs the fetch's place, or a one-word loop could keep it waiting forever.
+  if @can_repeat_after(cycle) and @line_to_take() is none { @start_word() }
   cycle
+}
+
+// Whether the cycle that has just run jumped to its own word, and the design may skip the fetch.
+// A jump that isn't taken leaves the counter past its word.
+inline fn Machine.can_repeat_after(self, cycle: Cycle) -> Bool {
+  cycle is :ran(:opcode(:jump | :call | :jump_if_zero | :count_down), _)
+    and @repeating
+    and @word_address == @counter
+    and @memory[@counter] == @word
 }
 
 inline fn Machine.end_handlers(edit self) {
@@ -784,6 +804,11 @@ inline fn Machine.fetch(edit self) {
   @check_address(@counter)
   @word = @memory[@counter]
   @word_address = @counter
+  @start_word()
+}
+
+// Goes to slot 0 of the word that's held, which is the one at the counter.
+inline fn Machine.start_word(edit self) {
   @counter += 1
   @slot = 0
   @queue = @word & ~isa.address_mask(slots_per_word - 1)
