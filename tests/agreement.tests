@@ -76,9 +76,9 @@ fn lively_program(edit rng: random.Rng) -> List<u32> {
   words
 }
 
-fn compare_lively(seed: Int) -> List<Outcome> {
+fn compare_lively(seed: Int, repeating: Bool = false) -> List<Outcome> {
   var rng = random.new(seed)
-  config = Config { data_stack: any_shape(edit rng), return_stack: any_shape(edit rng) }
+  config = Config { data_stack: any_shape(edit rng), return_stack: any_shape(edit rng), repeating }
   compare(lively_program(edit rng), config, 400)
 }
 
@@ -86,7 +86,9 @@ test "any words run as they do on the model" (words: List<u32>, config: Config) 
   _ = compare(words, config, 200)
 }
 
-test "lively programs run as they do on the model" (seed: Int) { _ = compare_lively(seed) }
+test "lively programs run as they do on the model" (seed: Int, repeating: Bool) {
+  _ = compare_lively(seed, repeating)
+}
 
 test "the lively programs reach every operation, transfer and fault" {
   var seen = Set<Text>()
@@ -150,7 +152,7 @@ test "any words run as they do on the model, through any events" (
 }
 
 // The words after a lively program are handlers, some of which meddle with the return stack.
-fn compare_interrupted(seed: Int) -> List<Outcome> {
+fn compare_interrupted(seed: Int, repeating: Bool = false) -> List<Outcome> {
   var rng = random.new(seed), words = lively_program(edit rng)
 
   // A lively program soon faults, so half of them start with a loop that keeps the registers full.
@@ -178,6 +180,7 @@ fn compare_interrupted(seed: Int) -> List<Outcome> {
     return_stack: any_shape(edit rng),
     handlers,
     mask_address: if rng.below(2) == 0 { mask_address } else { none },
+    repeating,
   }
 
   // Short gaps make handlers nest, and long ones give the least urgent lines a turn.
@@ -192,8 +195,8 @@ fn compare_interrupted(seed: Int) -> List<Outcome> {
   compare_events(words, config, events)
 }
 
-test "interrupted programs run as they do on the model" (seed: Int) {
-  _ = compare_interrupted(seed)
+test "interrupted programs run as they do on the model" (seed: Int, repeating: Bool) {
+  _ = compare_interrupted(seed, repeating)
 }
 
 test "the interrupted programs take and stall on every line, and move entries in the background" {
@@ -210,4 +213,74 @@ test "the interrupted programs take and stall on every line, and move entries in
   }
 
   expect seen.size == 8 + 8 + 2
+}
+
+// Lively programs seldom jump to their own word. Each of these is a loop of one word that ends, and
+// leaves the return stack as it was. `@` stands for a name of its own.
+const loops: List<Text> = [
+  "3 to_return @: count_down @",
+  "5 to_return @: copy_return count_down @",
+  "2 to_return @: 7 add count_down @",
+  "4 to_return 1 2 3 4 5 @: add count_down @",
+  "1 0 0 0 @: jump_if_zero @",
+  "9 to_return @: nop nop nop nop nop count_down @",
+  "2 to_return @: literal @ load literal @ store count_down @",
+  "2 to_return @: 0 literal @ store count_down @ from_return drop",
+  "@: 0 literal @ store jump @",
+  "@: 0 literal @ store call @ from_return drop",
+]
+
+fn looping_source(edit rng: random.Rng) -> Text {
+  var source = "1\n"
+  for i in 0..rng.below(8) {
+    source.add(loops[rng.below(loops.size)].replace("@", "loop{i}") + "\n")
+  }
+
+  source
+}
+
+test "one-word loops run as they do on the model, through writes and raises" (seed: Int) {
+  var rng = random.new(seed)
+  ending = ["spin: jump spin", "spin: call spin", "spin: 0 jump_if_zero spin"][rng.below(3)]
+  assembly = stackcpu.assemble_with_labels(
+    "{looping_source(edit rng)} {ending} fast: exit slow: {loops[0].replace("@", "inner")} exit"
+      + " mask: .word 3",
+    max_words: 1000,
+  )
+
+  (words, labels) = (assembly.words, assembly.labels)
+  config = Config {
+    data_stack: any_shape(edit rng),
+    return_stack: any_shape(edit rng),
+    handlers: [labels["fast"], labels["slow"]],
+    mask_address: labels["mask"],
+    repeating: true,
+  }
+
+  events: List<Event> = List.filled_by(60, _ => match rng.below(10) {
+    0 => :write(labels["mask"], u32(rng.below(4)))
+    1 => :write(labels["spin"], words[labels["spin"]] | u32(rng.below(2)) << 26)
+    2 | 3 => :raise(rng.below(2))
+    else => :run(u8(rng.below(12)))
+  })
+
+  _ = compare_events(words, config, events)
+}
+
+test "repeating changes only the fetches of a whole run" (seed: Int) {
+  var rng = random.new(seed)
+  words = stackcpu.assemble("{looping_source(edit rng)} halt", max_words: 1000)
+  off = Config { data_stack: any_shape(edit rng), return_stack: any_shape(edit rng) }
+  on = Config { ..off, repeating: true }
+  _ = compare(words, on, 400)
+
+  plain = stackcpu.run(words, 10_000, off) catch stackcpu.Fault(fault) {
+    expect stackcpu.run(words, 10_000, on) fails stackcpu.Fault(same) and same == fault
+    return
+  }
+
+  var report = stackcpu.run(words, plain.counts.cycles(), on)
+  expect report.counts.fetches <= plain.counts.fetches
+  report.counts.fetches = plain.counts.fetches
+  expect report == plain
 }

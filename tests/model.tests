@@ -64,7 +64,9 @@ pub type Model {
   pub counter: Int = 0,
   pub is_halted: Bool = false,
   counts: Counts = Counts {},
-  bits: List<Int> = [],  // What's left of the word, from the top bit down.
+  bits: List<Int> = [],         // What's left of the word, from the top bit down.
+  fetched: (Int, Int)? = none,  // The last word that was fetched, after its address.
+  repeating: Bool,
   values: PlainStack,
   returns: PlainStack,
   handlers: List<u32>,
@@ -77,6 +79,7 @@ pub type Model {
 pub fn Model.new(words: [u32], config: Config) -> Model {
   Model {
     memory: words,
+    repeating: config.repeating,
     values: PlainStack { name: :data_stack, shape: config.data_stack },
     returns: PlainStack { name: :return_stack, shape: config.return_stack },
     handlers: config.handlers,
@@ -217,11 +220,22 @@ fn Model.jump_if(edit self, is_taken: Bool) {
   }
 
   @bits = []
+  if is_taken
+      and @repeating
+      and @most_urgent_due() is none
+      and @fetched is some((address, word))
+      and @counter == address
+      and @memory[address] == word {
+    (@counter, @bits) = (address + 1, bits_of(word))
+  }
 }
 
 fn Model.execute(edit self, op: Op) {
   match op {
-    :fetch => @bits = bits_of(@next_word())
+    :fetch => {
+      word = @next_word()
+      (@fetched, @bits) = ((@counter - 1, word), bits_of(word))
+    }
     :nop => {}
     :halt => @is_halted = true
     :exit => {

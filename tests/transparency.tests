@@ -15,6 +15,7 @@ const pieces: List<Text> = [
   "call mix",
   "to_return 5 from_return bit_xor",
   "3 to_return @: copy_return add count_down @",
+  "40 to_return @: increment count_down @",
   "dup 1 bit_and jump_if_zero @ invert @:",
   "literal @ to_return exit @:",
 ]
@@ -48,7 +49,10 @@ fn any_shape(edit rng: random.Rng) -> StackShape {
   StackShape { registers, margin: rng.below(registers / 2 + 1) }
 }
 
-test "handlers that leave no trace never change the results, or keep a request long" (seed: Int) {
+test "handlers that leave no trace never change the results, or keep a request long" (
+  seed: Int,
+  repeating: Bool,
+) {
   var rng = random.new(seed)
   assembly = stackcpu.assemble_with_labels(any_source(edit rng), max_words: 1000)
   mask_address = assembly.labels["mask"]
@@ -57,6 +61,7 @@ test "handlers that leave no trace never change the results, or keep a request l
     return_stack: any_shape(edit rng),
     handlers: List.filled_by(8, line => assembly.labels["line{line}"]),
     mask_address,
+    repeating,
   }
 
   // Line 0 is never masked, and is only raised once its last handler has had time to end.
