@@ -6,6 +6,7 @@
 
 pub module
 
+import hint
 import system
 import ./assembler
 import ./chip { Chip, Tally }
@@ -339,11 +340,19 @@ pub fn Machine.run_for(edit self, cycles: Size) fails Fault {
   claim if fails fault { start.fault_within(cycles) == fault }
 
   proof if start.is_quiet() { controller.stays_quiet(start, cycles) }
-  if @is_quiet() { @run_opcodes(cycles) } else { @run_with_lines(cycles) }
+
+  // Each loop is built twice, with `repeating` as 1 and as 0, so that it costs nothing while it's
+  // off.
+  if @is_quiet() {
+    if @repeating { @run_opcodes<1>(cycles) } else { @run_opcodes<0>(cycles) }
+  } else {
+    if @repeating { @run_with_lines<1>(cycles) } else { @run_with_lines<0>(cycles) }
+  }
 }
 
 // This is `run_for` at about half the speed, so it hands over once the lines are quiet.
-fn Machine.run_with_lines(edit self, cycles: Size) {
+fn Machine.run_with_lines<repeating>(edit self, cycles: Size) {
+  proved require repeating == Int(@repeating)
   spec start = (old self).as_controller()
 
   claim never panics except [count, Counts.cycles]
@@ -359,7 +368,7 @@ fn Machine.run_with_lines(edit self, cycles: Size) {
     invariant start.fault_within(done) is none
 
     proof if start.after(done).cycle() is none { controller.stops_at(start, done, cycles) }
-    match @advance() {
+    match @advance(repeating == 1) {
       :ran(:opcode(:halt), _) => {
         proof controller.stops_at(start, done + 1, cycles)
         break
@@ -368,7 +377,7 @@ fn Machine.run_with_lines(edit self, cycles: Size) {
         left = cycles - done - 1
         proof controller.goes_on_from(start, done + 1, left)
         proof controller.stays_quiet(start.after(done + 1), left)
-        return @run_opcodes(left)
+        return @run_opcodes<repeating>(left)
       }
       else => {}
     }
@@ -383,7 +392,8 @@ fn Machine.is_quiet(self) -> Bool {
 }
 
 // This is `run_for` for a quiet machine, which needn't look at its lines.
-fn Machine.run_opcodes(edit self, cycles: Size) fails Fault {
+fn Machine.run_opcodes<repeating>(edit self, cycles: Size) fails Fault {
+  proved require repeating == Int(@repeating)
   spec start = (old self).as_chip()
 
   claim never panics except [count]
@@ -405,7 +415,7 @@ fn Machine.run_opcodes(edit self, cycles: Size) fails Fault {
       break
     }
 
-    if @can_repeat_after(cycle) { @start_word() }
+    if repeating == 1 and @can_repeat_after(cycle) { @start_word() }
   }
 }
 
@@ -510,12 +520,21 @@ pub fn Machine.step(edit self) -> Cycle? fails Fault {
   proof unfold before.as_controller().next()
   proof unfold before.as_chip().next()
   proof unfold before.as_chip().cycle()
-  if @is_halted { none } else { @advance() }
+  if @is_halted { return none }
+  if @repeating { @advance_repeating() } else { @advance(repeating: false) }
+}
+
+// Keeping this out of `step` makes that faster with repeating off.
+fn Machine.advance_repeating(edit self) -> Cycle {
+  proved require not @is_halted and @repeating
+
+  hint.no_inline()
+  @advance(repeating: true)
 }
 
 // Runs one cycle, which may begin a handler or end some.
-inline fn Machine.advance(edit self) -> Cycle {
-  proved require not @is_halted
+inline fn Machine.advance(edit self, repeating: Bool) -> Cycle {
+  proved require not @is_halted and repeating == @repeating
   spec before = (old self).as_controller()
   claim if fails fault { before.fault() == fault and identical(self, old self) }
   claim if succeeds {
@@ -529,15 +548,14 @@ inline fn Machine.advance(edit self) -> Cycle {
   if cycle is :ran(:opcode(:exit), _) { @end_handlers() }
 
   // A request that's due needs the fetch's place, or a one-word loop could keep it waiting forever.
-  if @can_repeat_after(cycle) and @line_to_take() is none { @start_word() }
+  if repeating and @can_repeat_after(cycle) and @line_to_take() is none { @start_word() }
   cycle
 }
 
-// Whether the cycle that has just run jumped to its own word, and the design may skip the fetch.
+// Whether the cycle that has just run jumped to its own word, and memory still holds that word.
 // A jump that isn't taken leaves the counter past its word.
 inline fn Machine.can_repeat_after(self, cycle: Cycle) -> Bool {
   cycle is :ran(:opcode(:jump | :call | :jump_if_zero | :count_down), _)
-    and @repeating
     and @word_address == @counter
     and @memory[@counter] == @word
 }

@@ -27,10 +27,11 @@ const deep_sum = """
   halt
   """
 
-fn time_run(name: Str, source: Str, shape: StackShape) {
+fn time_run(name: Str, source: Str, shape: StackShape, repeating: Bool = false) {
   words = stackcpu.assemble(source)
+  config = Config { data_stack: shape, return_stack: shape, repeating }
   start = Clock.monotonic()
-  report = stackcpu.run(words, 1 << 40, Config { data_stack: shape, return_stack: shape })
+  report = stackcpu.run(words, 1 << 40, config)
   print_rate(name, report, Clock.monotonic() - start)
 }
 
@@ -76,6 +77,7 @@ fn main() {
   time_run("fibonacci", fibonacci, StackShape {})
   time_run("fibonacci, 3 registers", fibonacci, StackShape { registers: 3, margin: 0 })
   time_run("deep sum", deep_sum, StackShape { max_depth: 1 << 30 })
+  time_run("deep sum, repeating", deep_sum, StackShape { max_depth: 1 << 30 }, repeating: true)
   time_interrupts(100, mask: 0xff)
   time_interrupts(1_000_000, mask: 0xff)
   time_interrupts(1_000_000, mask: 0x7f)
