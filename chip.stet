@@ -62,6 +62,7 @@ pub spec data Chip {
   program: Program,
   data_registers: Registers,
   return_registers: Registers,
+  repeating: Bool,
   tally: Tally = Tally {},
 }
 
@@ -71,6 +72,7 @@ pub spec fn Chip.start(words: [u32], config: Config) -> Chip {
     program: Program.start(words, config),
     data_registers: Registers { size: on_data.registers, margin: on_data.margin },
     return_registers: Registers { size: on_return.registers, margin: on_return.margin },
+    repeating: config.repeating,
   }
 }
 
@@ -101,6 +103,7 @@ pub spec fn Chip.after_operation(self) -> Chip {
     program: @program.next(),
     data_registers: @data_registers.after(@program.data_effect()),
     return_registers: @return_registers.after(@program.return_effect()),
+    repeating: @repeating,
     tally: @tally,
   }
 }
@@ -134,8 +137,23 @@ pub spec fn Chip.fault(self) -> Fault? {
   if @cycle() is none { @program.fault() } else { none }
 }
 
+// Whether the next cycle runs a jump that starts its word again with no fetch.
+pub spec fn Chip.repeats(self) -> Bool {
+  @repeating and @cycle() is some(:ran(_, _)) and @program.jumps_to_own_word()
+}
+
 // The chip after one more cycle.
 pub spec fn Chip.next(self) -> Chip {
+  opaque
+
+  claim if not @repeats() { result == @next_without_repeat() }
+
+  plain = @next_without_repeat()
+  if @repeats() { Chip { ..plain, program: @program.repeated() } } else { plain }
+}
+
+// The chip after one more cycle, if a jump to its own word is like any other.
+pub spec fn Chip.next_without_repeat(self) -> Chip {
   opaque
 
   claim if @cycle() is none { result == self }

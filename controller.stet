@@ -128,6 +128,10 @@ pub spec fn Controller.fault(self) -> Fault? {
   @chip.program.interrupt_fault(line)
 }
 
+// Whether the next cycle repeats a word. It doesn't while a request is due, since that could then
+// wait forever for a fetch.
+pub spec fn Controller.repeats(self) -> Bool { @chip.repeats() and @most_urgent_due() is none }
+
 // The controller after one more cycle.
 pub spec fn Controller.next(self) -> Controller {
   opaque
@@ -143,7 +147,7 @@ pub spec fn Controller.next(self) -> Controller {
     }
   }
 
-  chip = @chip.next()
+  chip = if @repeats() { @chip.next() } else { @chip.next_without_repeat() }
   if @cycle() is not some(:ran(:opcode(:exit), _)) { return Controller { ..self, chip } }
   depth = chip.program.return_stack.entries.size
   Controller { ..self, chip, lines: @lines.map(line => line.after_exit(depth)) }

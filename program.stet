@@ -147,12 +147,19 @@ spec fn Program.fault_of(self, op: Operation, problem: Problem) -> Fault {
 
 pub spec fn Program.has_stopped(self) -> Bool { @is_halted or @problem() is not none }
 
+spec fn Program.takes_jump(self) -> Bool {
+  match @op() {
+    :jump | :call => true
+    :jump_if_zero => @data_stack.operand(0) == 0
+    :count_down => @return_stack.operand(0) != 0
+    else => false
+  }
+}
+
 spec fn Program.next_counter(self) -> u32 {
+  if @takes_jump() { return @jump_target() }
   match @op() {
     :fetch | :literal => u32.wrap(@counter + 1)
-    :jump | :call => @jump_target()
-    :jump_if_zero if @data_stack.operand(0) == 0 => @jump_target()
-    :count_down if @return_stack.operand(0) != 0 => @jump_target()
     :exit => @return_stack.operand(0)
     else => @counter
   }
@@ -177,6 +184,16 @@ pub spec fn Program.next(self) -> Program {
     data_stack: @data_stack.after(@data_effect()),
     return_stack: @return_stack.after(@return_effect()),
   }
+}
+
+// Whether the operation is a jump that's taken to its own word, and memory still holds that word.
+pub spec fn Program.jumps_to_own_word(self) -> Bool {
+  @takes_jump() and @word_address == @jump_target() and @memory.get(@jump_target()) == @word
+}
+
+// The program after such a jump, if the word starts again with no fetch.
+pub spec fn Program.repeated(self) -> Program {
+  Program { ..@next(), counter: u32.wrap(@jump_target() + 1), slot: 0 }
 }
 
 // An interrupt pushes the counter on the return stack.

@@ -5,7 +5,7 @@ import ./stackcpu { Config, Fault, run }
 
 // Spilling never changes what a program pops: a run's answer is that of the program alone.
 pub proof fn results_are_the_programs(words: List<u32>, max_cycles: Size, config: Config) {
-  spec end = Program.start(words, config).after(max_cycles)
+  spec end = Program.start(words, config).after(most_steps(max_cycles, config.repeating))
 
   require words.size <= u32.max_value()
 
@@ -18,7 +18,8 @@ pub proof fn results_are_the_programs(words: List<u32>, max_cycles: Size, config
   ends_as_its_program(Chip.start(words, config), max_cycles)
 }
 
-// So two designs that both halt give the same results, whatever their registers and margins.
+// So two designs that both halt give the same results, whatever their registers and margins, and
+// whether or not they repeat.
 pub proof fn designs_agree(words: List<u32>, a: Config, b: Config, a_cycles: Size, b_cycles: Size) {
   require words.size <= u32.max_value()
   require a.data_stack.max_depth == b.data_stack.max_depth
@@ -29,9 +30,10 @@ pub proof fn designs_agree(words: List<u32>, a: Config, b: Config, a_cycles: Siz
       and x.deepest_return == y.deepest_return
   }
 
+  (a_steps, b_steps) = (most_steps(a_cycles, a.repeating), most_steps(b_cycles, b.repeating))
   ends_as_its_program(Chip.start(words, a), a_cycles)
   ends_as_its_program(Chip.start(words, b), b_cycles)
-  stays_stopped(Program.start(words, a), min(a_cycles, b_cycles), max(a_cycles, b_cycles))
+  stays_stopped(Program.start(words, a), min(a_steps, b_steps), max(a_steps, b_steps))
 }
 
 // Stalls can't keep a program from its answer: four cycles for each operation or fetch are enough.
@@ -47,36 +49,92 @@ pub proof fn four_cycles_each_are_enough(words: List<u32>, max_cycles: Size, con
   keeps_going(start, max_cycles)
   follows_its_program(start, max_cycles)
   ends_as_its_program(start, max_cycles)
-  stays_stopped(start.program, max_cycles / 4, max_cycles)
+  stays_stopped(start.program, max_cycles / 4, most_steps(max_cycles, config.repeating))
   if max_cycles / 4 <= progress(start, max_cycles) {
     stays_stopped(start.program, max_cycles / 4, progress(start, max_cycles))
   }
 }
 
-// How many operations, fetches included, a chip runs in this many cycles.
+// How far a program can get in this many cycles. One that repeats does a jump and a fetch at once.
+pub spec fn most_steps(cycles: Int, repeating: Bool) -> Int {
+  if repeating { 2 * cycles } else { cycles }
+}
+
+// How many fetches a chip skips in this many cycles.
+internal spec fn skipped(chip: Chip, cycles: Int) -> Int {
+  claim result >= 0
+
+  if cycles <= 0 {
+    0
+  } else {
+    skipped(chip, cycles - 1) + Int(chip.after(cycles - 1).repeats())
+  }
+}
+
+// How many operations a chip runs in this many cycles, with its fetches and those that it skips.
 spec fn progress(chip: Chip, cycles: Int) -> Int {
   tally = chip.after(cycles).tally
-  tally.fetches + tally.operations - chip.tally.fetches - chip.tally.operations
+  tally.fetches
+    + tally.operations
+    - chip.tally.fetches
+    - chip.tally.operations
+    + skipped(chip, cycles)
+}
+
+// A word that repeats leaves the program just as a fetch of it would have.
+internal proof fn repeat_is_a_fetch(program: Program) {
+  require program.jumps_to_own_word(), not program.has_stopped()
+  claim program.next().op() == :fetch and not program.next().has_stopped()
+  claim program.repeated() == program.next().next()
+
+  unfold program.next().op()
+}
+
+proof fn cycle_follows_its_program(chip: Chip) {
+  spec next = chip.next()
+  spec has_run = chip.cycle() is some(:ran(_, _))
+
+  claim next.repeating == chip.repeating
+  claim next.tally.fetches + next.tally.operations
+    == chip.tally.fetches + chip.tally.operations + Int(has_run)
+  claim next.program
+    == if chip.repeats() {
+      chip.program.next().next()
+    } else if has_run {
+      chip.program.next()
+    } else {
+      chip.program
+    }
+
+  unfold chip.next()
+  unfold chip.next_without_repeat()
+  unfold chip.cycle()
+  if chip.repeats() { repeat_is_a_fetch(chip.program) }
 }
 
 proof fn follows_its_program(chip: Chip, cycles: Int) {
   require cycles >= 0
-  claim 0 <= progress(chip, cycles) <= cycles
+  claim chip.after(cycles).repeating == chip.repeating
+  claim 0 <= progress(chip, cycles) <= most_steps(cycles, chip.repeating)
   claim chip.after(cycles).program == chip.program.after(progress(chip, cycles))
 
-  if cycles > 0 { follows_its_program(chip, cycles - 1) }
+  if cycles > 0 {
+    follows_its_program(chip, cycles - 1)
+    cycle_follows_its_program(chip.after(cycles - 1))
+    unfold chip.program.after(progress(chip, cycles)) 2
+  }
 }
 
 internal proof fn ends_as_its_program(chip: Chip, cycles: Int) {
   require cycles >= 0
   claim if chip.after(cycles).program.has_stopped() {
-    chip.after(cycles).program == chip.program.after(cycles)
+    chip.after(cycles).program == chip.program.after(most_steps(cycles, chip.repeating))
   }
 
   follows_its_program(chip, cycles)
 
   // Stalls leave the chip behind its program, but that doesn't show once the program has stopped.
-  stays_stopped(chip.program, progress(chip, cycles), cycles)
+  stays_stopped(chip.program, progress(chip, cycles), most_steps(cycles, chip.repeating))
 }
 
 internal proof fn stays_stopped(program: Program, stopped_at: Int, later: Int) {
@@ -114,11 +172,12 @@ internal spec fn wait(chip: Chip) -> Int {
 internal proof fn waits_less(chip: Chip) {
   require has_sound_registers(chip)
   claim 0 <= wait(chip) <= 3
-  claim has_sound_registers(chip.next())
+  claim has_sound_registers(chip.next()) and has_sound_registers(chip.next_without_repeat())
   claim if chip.cycle() is some(:stalled(_, _)) { wait(chip.next()) == wait(chip) - 1 }
   claim if chip.cycle() is none { chip.program.has_stopped() }
 
   unfold chip.next()
+  unfold chip.next_without_repeat()
   unfold chip.cycle()
   unfold wait(chip)
   unfold wait(chip.next())
@@ -134,6 +193,7 @@ proof fn keeps_going(chip: Chip, cycles: Int) {
 
   if cycles > 0 {
     keeps_going(chip, cycles - 1)
+    cycle_follows_its_program(chip.after(cycles - 1))
     waits_less(chip.after(cycles - 1))
   }
 

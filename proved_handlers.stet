@@ -4,7 +4,7 @@
 import ./chip { Chip }
 import ./controller { Controller }
 import ./program { Program }
-import ./proved { ends_as_its_program, stays_stopped }
+import ./proved { ends_as_its_program, most_steps, repeat_is_a_fetch, stays_stopped }
 import ./proved_interrupts { History }
 import ./stackcpu { run }
 
@@ -16,7 +16,9 @@ pub proof fn tidy_handlers_change_nothing(history: History, scratch: [Int], max_
   require history.words.size <= u32.max_value()
 
   // The program, when it runs alone, reads nothing in scratch.
-  require every k in 0..n { not reads(alone.after(k), scratch) }
+  require every k in 0..most_steps(n, history.config.repeating) {
+    not reads(alone.after(k), scratch)
+  }
 
   // The handlers are tidy, and have all returned by the time that the program halts.
   require every i in 0..n { is_tidy(history, i, scratch) }
@@ -30,7 +32,8 @@ pub proof fn tidy_handlers_change_nothing(history: History, scratch: [Int], max_
 
   keeps_pace(history, scratch, n)
   ends_as_its_program(Chip.start(history.words, history.config), max_cycles)
-  stays_stopped(alone, min(progress(history, n), max_cycles), max(progress(history, n), max_cycles))
+  steps = most_steps(max_cycles, history.config.repeating)
+  stays_stopped(alone, min(progress(history, n), steps), max(progress(history, n), steps))
 }
 
 spec fn reads(program: Program, scratch: [Int]) -> Bool {
@@ -85,13 +88,17 @@ spec fn has_same_limits(a: Program, b: Program) -> Bool {
     and a.return_stack.max_depth == b.return_stack.max_depth
 }
 
-// How many opcodes have run outside handlers in the first n events.
+// How many opcodes have run outside handlers in the first n events, with the skipped fetches.
 spec fn progress(history: History, n: Int) -> Int {
-  claim 0 <= result <= max(n, 0)
+  claim result >= 0
 
   if n <= 0 { return 0 }
   progress(history, n - 1)
-    + Int(history.events.get(n - 1) == :step and runs_own_opcode(history.at(n - 1)))
+    + if history.events.get(n - 1) == :step { own_steps(history.at(n - 1)) } else { 0 }
+}
+
+spec fn own_steps(controller: Controller) -> Int {
+  if runs_own_opcode(controller) { 1 + Int(controller.repeats()) } else { 0 }
 }
 
 spec fn runs_own_opcode(controller: Controller) -> Bool {
@@ -111,9 +118,14 @@ proof fn keeps_pace(history: History, scratch: [Int], n: Int) {
   spec now = history.at(n)
 
   require 0 <= n <= history.events.size
-  require every k in 0..n { not reads(start.after(k), scratch) }
+  require every k in 0..most_steps(n, history.config.repeating) {
+    not reads(start.after(k), scratch)
+  }
+
   require every i in 0..n { is_tidy(history, i, scratch) }
 
+  claim now.chip.repeating == history.config.repeating
+  claim progress(history, n) <= most_steps(n, history.config.repeating)
   claim has_same_limits(now.chip.program, alone)
   claim if is_in_handler(now) {
     was_interrupted_at(as_found(history, n), alone, scratch)
@@ -126,16 +138,26 @@ proof fn keeps_pace(history: History, scratch: [Int], n: Int) {
     spec was_alone = start.after(progress(history, n - 1))
     keeps_pace(history, scratch, n - 1)
     prove is_tidy(history, n - 1, scratch)
+    keeps_its_design(before)
     match history.events[n - 1] {
       :step => if is_in_handler(before) {
         step_inside(before, as_found(history, n - 1), was_alone, scratch)
       } else {
+        unfold start.after(progress(history, n)) 2
         step_outside(before, was_alone, scratch)
       }
       :raise(line) => raise_begins_nothing(before, line)
       :write(_, _) => {}
     }
   }
+}
+
+proof fn keeps_its_design(controller: Controller) {
+  claim controller.next().chip.repeating == controller.chip.repeating
+
+  unfold controller.next()
+  unfold controller.chip.next()
+  unfold controller.chip.next_without_repeat()
 }
 
 proof fn raise_begins_nothing(controller: Controller, line: Int) {
@@ -146,9 +168,16 @@ proof fn raise_begins_nothing(controller: Controller, line: Int) {
 
 proof fn step_outside(controller: Controller, alone: Program, scratch: [Int]) {
   spec next = controller.next()
-  spec next_alone = if runs_own_opcode(controller) { alone.next() } else { alone }
+  spec next_alone = if controller.repeats() {
+    alone.next().next()
+  } else if runs_own_opcode(controller) {
+    alone.next()
+  } else {
+    alone
+  }
 
   require not is_in_handler(controller), not reads(alone, scratch)
+  require if controller.repeats() { not reads(alone.next(), scratch) }
   require is_like(controller.chip.program, alone, scratch)
 
   claim has_same_limits(next.chip.program, next_alone)
@@ -161,6 +190,11 @@ proof fn step_outside(controller: Controller, alone: Program, scratch: [Int]) {
   unfold controller.next()
   if controller.cycle() is not some(:ran(:interrupt(_), _)) { prove not is_in_handler(next) }
   if runs_own_opcode(controller) { stays_like(controller.chip.program, alone, scratch) }
+  if controller.repeats() {
+    unfold controller.chip.next()
+    repeat_is_a_fetch(controller.chip.program)
+    stays_like(controller.chip.program.next(), alone.next(), scratch)
+  }
 }
 
 proof fn step_inside(controller: Controller, found: Program, alone: Program, scratch: [Int]) {
@@ -175,6 +209,7 @@ proof fn step_inside(controller: Controller, found: Program, alone: Program, scr
   claim is_in_handler(next) or is_like(next.chip.program, alone, scratch)
 
   unfold controller.chip.next()
+  unfold controller.chip.next_without_repeat()
   unfold next.chip.program.op()
 }
 

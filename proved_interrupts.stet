@@ -115,9 +115,9 @@ proof fn step_gets_closer(controller: Controller, line: LineNumber) {
   claim next.now() + cycles_left(next) <= controller.now() + cycles_left(controller)
 
   waits_less(controller.chip)
-  waits_less(controller.chip.next())
+  waits_less(controller.chip.next_without_repeat())
   unfold controller.next()
-  unfold controller.chip.next()
+  unfold controller.chip.next_without_repeat()
   unfold controller.chip.cycle()
   unfold controller.chip.program.op()
 }

@@ -155,6 +155,11 @@ pub type Machine {
   claim 0 <= @slot <= slots_per_word
   claim @queue == (@word & 0xffff_fffc) <<% (5 * @slot)
 
+  // A word came from memory, and the counter is past it for as long as it's running.
+  claim if @word_address is some(address) {
+    address < @memory.size and if @slot < slots_per_word { address < @counter }
+  }
+
   claim @counts.fetches >= 0 and @counts.operations >= 0 and @counts.stalls >= 0
   claim @lines.size <= max_lines
 
@@ -409,20 +414,32 @@ fn Machine.run_opcodes<repeating>(edit self, cycles: Size) fails Fault {
     invariant start.fault_within(done) is none
 
     proof if start.after(done).cycle() is none { chip.stops_at(start, done, cycles) }
-    cycle = @dispatch()
-    if cycle is :ran(:opcode(:halt), _) {
+    if @advance_quietly(repeating == 1) is :ran(:opcode(:halt), _) {
       proof chip.stops_at(start, done + 1, cycles)
       break
     }
-
-    if repeating == 1 and @can_repeat_after(cycle) { @start_word() }
   }
+}
+
+// Runs one cycle of a quiet machine.
+inline fn Machine.advance_quietly(edit self, repeating: Bool) -> Cycle {
+  proved require not @is_halted and repeating == @repeating
+  spec before = (old self).as_chip()
+  claim if fails fault { before.fault() == fault and identical(self, old self) }
+  claim if succeeds { before.cycle() == result and @as_chip() == before.next() }
+  claim if succeeds { @is_halted == (result is :ran(:opcode(:halt), _)) }
+
+  proof unfold before.next()
+  cycle = @dispatch()
+  if repeating and @can_repeat_after(cycle) { @start_word(@word) }
+  cycle
 }
 
 // Runs one cycle, or returns none if the machine has halted. A fault changes nothing.
 pub fn Machine.step(edit self) -> Cycle? fails Fault {
   spec before = old self
   spec is_interrupt = before.next_op() is some(:interrupt(_))
+  spec is_repeat = before.as_controller().repeats()
 
   claim never panics except [count, Counts.cycles]
   claim if fails or before.is_halted { identical(self, before) }
@@ -437,7 +454,9 @@ pub fn Machine.step(edit self) -> Cycle? fails Fault {
   // An operation does just what it would with no registers, and faults only where it would there.
   claim if fails fault and not is_interrupt { before.as_program().fault() == fault }
   claim if succeeds and result is some(:ran(:opcode(_), _)) {
-    not before.as_program().has_stopped() and @as_program() == before.as_program().next()
+    not before.as_program().has_stopped()
+      and @as_program()
+        == if is_repeat { before.as_program().repeated() } else { before.as_program().next() }
   } else if succeeds and result is some(:ran(:interrupt(line), _)) {
     @as_program() == before.as_program().interrupted(before.lines[line].handler)
   } else {
@@ -445,7 +464,11 @@ pub fn Machine.step(edit self) -> Cycle? fails Fault {
   }
 
   // It stalls, spills, fills and counts just when the rules for the bus say.
-  claim if not is_interrupt { @as_chip() == before.as_chip().next() }
+  claim if not is_interrupt {
+    @as_chip()
+      == if is_repeat { before.as_chip().next() } else { before.as_chip().next_without_repeat() }
+  }
+
   claim if not is_interrupt and succeeds { result == before.as_chip().cycle() }
   claim if not is_interrupt { fails == (before.as_chip().fault() is not none) }
 
@@ -498,7 +521,14 @@ pub fn Machine.step(edit self) -> Cycle? fails Fault {
 
     target = isa.jump_target(before.word, before.slot, before.counter)
     isa.op_at(before.word, before.slot) == op
-      and @counter == if is_taken { target } else { before.counter }
+      and @counter == if is_taken { target + Int(is_repeat) } else { before.counter }
+      and @slot == (if is_repeat { 0 } else { slots_per_word })
+      and is_repeat
+        == (is_taken
+          and before.repeating
+          and before.word_address == target
+          and before.memory[target] == before.word
+          and before.as_controller().most_urgent_due() is none)
   }
 
   // What's reported is what happened.
@@ -519,6 +549,7 @@ pub fn Machine.step(edit self) -> Cycle? fails Fault {
 
   proof unfold before.as_controller().next()
   proof unfold before.as_chip().next()
+  proof unfold before.as_chip().next_without_repeat()
   proof unfold before.as_chip().cycle()
   if @is_halted { return none }
   if @repeating { @advance_repeating() } else { @advance(repeating: false) }
@@ -548,7 +579,7 @@ inline fn Machine.advance(edit self, repeating: Bool) -> Cycle {
   if cycle is :ran(:opcode(:exit), _) { @end_handlers() }
 
   // A request that's due needs the fetch's place, or a one-word loop could keep it waiting forever.
-  if repeating and @can_repeat_after(cycle) and @line_to_take() is none { @start_word() }
+  if repeating and @can_repeat_after(cycle) and @line_to_take() is none { @start_word(@word) }
   cycle
 }
 
@@ -591,8 +622,7 @@ fn Machine.interrupt(edit self, line: LineNumber) -> Cycle {
 
   @lines[line].begin_handler(@counts.cycles(), @return_stack.depth)
   @return_stack.push(@counter)
-  @counter = @lines[line].handler
-  @finish_word()
+  @finish_word(@lines[line].handler)
   count(edit @counts.operations)
   :ran(operation, @use_idle_bus())
 }
@@ -604,7 +634,10 @@ inline fn Machine.dispatch(edit self) -> Cycle {
   spec before = (old self).as_chip()
   claim same as Machine.plain_dispatch
   claim if fails fault { before.fault() == fault and identical(self, old self) }
-  claim if succeeds { before.cycle() == result and @as_chip() == before.next() }
+  claim if succeeds {
+    before.cycle() == result and @as_chip() == before.next_without_repeat()
+  }
+
   claim if succeeds { @is_halted == (result is :ran(:opcode(:halt), _)) }
 
   match @queued_op() {
@@ -654,7 +687,7 @@ inline fn Machine.cycle(edit self, op: Op) -> Cycle {
   spec before = (old self).as_chip()
   claim if fails fault { before.fault() == fault and identical(self, old self) }
   claim if succeeds { before.cycle() == result }
-  claim if succeeds { @as_chip() == before.next() }
+  claim if succeeds { @as_chip() == before.next_without_repeat() }
   claim if succeeds { @is_halted == (result is :ran(:opcode(:halt), _)) }
 
   if @forced_transfer(op) is some(transfer) { return @stall(:opcode(op), transfer) }
@@ -758,10 +791,7 @@ inline fn Machine.execute(edit self, op: Op) {
       if left > 0 { @return_stack.push(left - 1) }
       return @finish_jump(left > 0)
     }
-    :exit => {
-      @counter = @return_stack.pop()
-      return @finish_word()
-    }
+    :exit => return @finish_word(@return_stack.pop())
     :nop => {}
     :halt => @is_halted = true
     :literal => {
@@ -820,13 +850,15 @@ inline fn Machine.execute(edit self, op: Op) {
 
 inline fn Machine.fetch(edit self) {
   @check_address(@counter)
-  @word = @memory[@counter]
-  @word_address = @counter
-  @start_word()
+  @start_word(@memory[@counter])
 }
 
-// Goes to slot 0 of the word that's held, which is the one at the counter.
-inline fn Machine.start_word(edit self) {
+// Goes to slot 0 of the word that's at the counter, whether it was fetched or is repeated.
+inline fn Machine.start_word(edit self, word: u32) {
+  proved require @counter < @memory.size
+
+  @word = word
+  @word_address = @counter
   @counter += 1
   @slot = 0
   @queue = @word & ~isa.address_mask(slots_per_word - 1)
@@ -835,10 +867,12 @@ inline fn Machine.start_word(edit self) {
 // The rest of the word is an address, so it's skipped even if the jump isn't taken.
 inline fn Machine.finish_jump(edit self, is_taken: Bool) {
   if is_taken { @counter = isa.jump_target(@word, @slot, @counter) }
-  @finish_word()
+  (@slot, @queue) = (slots_per_word, 0)
 }
 
-inline fn Machine.finish_word(edit self) { (@slot, @queue) = (slots_per_word, 0) }
+inline fn Machine.finish_word(edit self, next_address: u32) {
+  (@counter, @slot, @queue) = (next_address, slots_per_word, 0)
+}
 
 // Replaces the top two entries with a function of them. Its second argument was on top.
 inline fn Machine.combine(edit self, result_of: pure fn(u32, u32) -> u32) {
@@ -883,6 +917,7 @@ internal spec fn Machine.as_chip(self) -> Chip {
     program: @as_program(),
     data_registers: @data_stack.as_registers(),
     return_registers: @return_stack.as_registers(),
+    repeating: @repeating,
     tally: Tally.of(@counts),
   }
 }
