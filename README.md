@@ -34,7 +34,7 @@ fn main() {
 
 `next_op`, `step` and a `Fault` each name an `Operation`, which is `:opcode(op)` or `:interrupt(line)`.
 
-`config` may be left out. It has `handlers` and `mask_address`, which are under Interrupts below, and a `StackShape` for `data_stack` and another for `return_stack`:
+`config` may be left out. It has `handlers` and `mask_address`, which are under Interrupts below, `repeating`, which is under Repeating, and a `StackShape` for `data_stack` and another for `return_stack`:
 
 | Field | Default | Meaning |
 |-|-|-|
@@ -133,7 +133,25 @@ fn main() {
 - **Ending.** A handler ends at the first `exit` that leaves R no deeper than it was before its interrupt. One `exit` may end several.
 - **The report's `lines`** give each line's `taken`, `missed`, `is_waiting` and `longest_wait`. A wait is the cycles from the raise up to, but not including, the one in which the interrupt runs. A request that's still waiting counts with its wait so far.
 
-Stalls can move the place where a write lands or a request is taken, so interrupted designs may differ in their results.
+Stalls and repeating can move the place where a write lands or a request is taken, so interrupted designs may differ in their results.
+
+## Repeating
+A loop that fits in one word fetches that word each time round, though the processor already holds it. `Config { repeating: true }` keeps the word instead. It's off by default.
+
+For `0 3 to_return again: increment count_down again halt`, which gives [4]:
+
+| `repeating` | Cycles | Fetches | Operations |
+|-|-|-|-|
+| `false` | 18 | 6 | 12 |
+| `true` | 15 | 3 | 12 |
+
+That's one cycle saved for each jump back, so this loop takes two cycles a turn and not three.
+
+- **What repeats.** A `jump`, `call`, `jump_if_zero` or `count_down` that's taken to the address of its own word starts that word again with no fetch. An `exit` never does.
+- **The jump** still takes one cycle, and leaves the bus to the background hardware. Then the counter is just past the word, and the next operation is the one in slot 0. Literals are read from memory again as they're reached.
+- **The skipped fetch** takes no cycle, isn't counted, and doesn't show in `step`.
+- **A word that has changed is fetched.** The jump looks, with no bus, at whether memory still holds the same value, so storing the same word back costs nothing.
+- **A request that's due comes first.** If one is due when the jump runs, the word doesn't repeat, and the interrupt takes the fetch's place as usual. So `spin: jump spin` can still be interrupted.
 
 ## Assembly
 Tokens are separated by spaces or lines, and `;` starts a comment. A line ends with LF, with CR LF, or with a CR that no LF follows, and with nothing else. One source may mix them, and each ends a comment and counts toward the line that an error names.
@@ -149,10 +167,11 @@ Tokens are separated by spaces or lines, and `;` starts a comment. A line ends w
 | `.zeros 100` | That many words of zeros |
 
 ## What's proved
-The claims compare the machine with three definitions that are never compiled. program.stet is the table of operations above, on plain lists with no registers. chip.stet adds the rules for the bus, and controller.stet those for the lines. For any memory of fewer than 2^32 words, and any design:
+The claims compare the machine with three definitions that are never compiled. program.stet is the table of operations above, on plain lists with no registers. chip.stet adds the rules for the bus and for repeating, and controller.stet those for the lines. For any memory of fewer than 2^32 words, and any design:
 - Each operation leaves the stacks, memory and counter just as program.stet says, however many entries are in registers. A stall, a spill or a fill changes nothing that the program can see.
 - Memory changes only by a `store` or a `write`, and only at its address.
 - A conditional jump is taken exactly when its stack says so. A jump that's taken replaces just the bits of the counter that lie below its slot.
+- A jump repeats its word exactly when repeating is on, it's taken to that word's address, memory still holds the word, and no request is due. The counter then steps past the word, and slot 0 is next.
 - A cycle moves at most one entry, and none if it runs a fetch, literal, load or store. Stalls and background moves happen exactly when chip.stet says, and the transfer that `step` reports is the one that was made.
 - An operation runs as soon as the registers are ready for it, and stalls for at most three cycles before it runs or faults.
 - The background hardware never spills or fills past the opposite margin, so it doesn't undo its own work.
@@ -161,6 +180,7 @@ The claims compare the machine with three definitions that are never compiled. p
 - `next_op` names the operation that the next `step` runs, stalls on or faults on, and returns none exactly when the machine has halted.
 - `run_for` goes through the same cycles as calls of `step`, and meets the same fault. `run` returns the report of those cycles if the program halts within `max_cycles`, its fault if it meets one by then, and otherwise `OutOfCycles`.
 - The results or the fault that `run` reports are those of the program with no registers. So two designs with the same `max_depth`s that both halt under `run` give the same results and the same deepest figures.
+- If `run` halts with repeating off, it halts within the same `max_cycles` with it on. It has the same results, operations, stalls, background transfers and deepest figures, and no more fetches.
 - If a program halts after n operations and fetches, `run` doesn't fail when `max_cycles` is 4n or more.
 - `step`, `run_for`, `run`, `write` and `raise` don't panic, short of running out of memory or counting to 2^63.
 
@@ -173,6 +193,6 @@ And through any steps, writes and raises:
 
 `assemble` and `assemble_with_labels` always end, and never return more than `max_words`, or more words than a machine can hold.
 
-The three definitions were written from this page, and no proof can show that they match it. They also take each operation's opcode from the code. So tests run hand-packed examples, and compare generated programs, cycle by cycle, with a separate plain model (tests/model.tests), with and without writes and raises. tests/transparency.tests interrupts generated programs with tidy handlers. The rest of the assembler is only tested: which words it makes, the labels' addresses, which text it refuses, and that it doesn't panic. tests/reading_back.tests reads generated programs back from their words, and tests/line_endings.tests assembles generated lines with mixed endings. The text of each error and the defaults of a `Config` are only tested too.
+The three definitions were written from this page, and no proof can show that they match it. They also take each operation's opcode from the code. So tests run hand-packed examples, and compare generated programs, cycle by cycle, with a separate plain model (tests/model.tests), with and without writes, raises and repeating. tests/transparency.tests interrupts generated programs with tidy handlers. The rest of the assembler is only tested: which words it makes, the labels' addresses, which text it refuses, and that it doesn't panic. tests/reading_back.tests reads generated programs back from their words, and tests/line_endings.tests assembles generated lines with mixed endings. The text of each error and the defaults of a `Config` are only tested too.
 
 A `StackShape` outside its limits, more than 8 handlers, or a memory of 2^32 words or more, is checked at run time and panics.

@@ -1,5 +1,5 @@
-// What a program costs, as README.md's rules for the bus give it. A chip only counts how many
-// entries are in its registers, since program.stet has the entries themselves.
+// What a program costs, as README.md's rules for the bus and for repeating give it. A chip only
+// counts how many entries are in its registers, since program.stet has the entries themselves.
 //
 // Like that file, this is only for claims, and has to stay apart from the code that it judges.
 import ./program { Effect, PlainStack, Program }

@@ -39,7 +39,8 @@ pub data Config {
   // Line n is enabled while bit n of this word is 1. With no address, every line is enabled.
   mask_address: u32? = none,
 
-  // Whether a jump that's taken to its own word starts that word again with no fetch.
+  // Whether a jump that's taken to its own word starts that word again with no fetch. It
+  // doesn't if memory no longer holds that word, or if a request is due.
   repeating: Bool = false,
 }
 
