@@ -86,8 +86,6 @@ internal proof fn repeat_is_a_fetch(program: Program) {
   require program.jumps_to_own_word(), not program.has_stopped()
   claim program.next().op() == :fetch and not program.next().has_stopped()
   claim program.repeated() == program.next().next()
-
-  unfold program.next().op()
 }
 
 proof fn cycle_follows_its_program(chip: Chip) {
@@ -106,9 +104,6 @@ proof fn cycle_follows_its_program(chip: Chip) {
       chip.program
     }
 
-  unfold chip.next()
-  unfold chip.next_without_repeat()
-  unfold chip.cycle()
   if chip.repeats() { repeat_is_a_fetch(chip.program) }
 }
 
@@ -193,7 +188,6 @@ proof fn keeps_going(chip: Chip, cycles: Int) {
 
   if cycles > 0 {
     keeps_going(chip, cycles - 1)
-    cycle_follows_its_program(chip.after(cycles - 1))
     waits_less(chip.after(cycles - 1))
   }
 

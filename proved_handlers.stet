@@ -154,10 +154,6 @@ proof fn keeps_pace(history: History, scratch: [Int], n: Int) {
 
 proof fn keeps_its_design(controller: Controller) {
   claim controller.next().chip.repeating == controller.chip.repeating
-
-  unfold controller.next()
-  unfold controller.chip.next()
-  unfold controller.chip.next_without_repeat()
 }
 
 proof fn raise_begins_nothing(controller: Controller, line: Int) {

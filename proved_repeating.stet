@@ -58,11 +58,6 @@ proof fn cycle_is_the_same(chip: Chip, saved: Int) {
   spec fetching = with_fetches(chip, saved)
 
   claim fetching.next() == with_fetches(chip.next_without_repeat(), saved)
-
-  unfold chip.cycle()
-  unfold fetching.cycle()
-  unfold chip.next_without_repeat()
-  unfold fetching.next_without_repeat()
 }
 
 // The fetch that was skipped wouldn't have stalled, or left the bus idle.
@@ -74,7 +69,6 @@ proof fn fetch_catches_up(chip: Chip, saved: Int) {
   claim fetching.next() == with_fetches(chip.next(), saved + 1)
 
   waits_less(chip)
-  unfold chip.cycle()
   unfold chip.next()
   unfold chip.next_without_repeat()
   repeat_is_a_fetch(chip.program)
