@@ -6,7 +6,6 @@
 
 pub module
 
-import hint
 import system
 import ./assembler
 import ./chip { Chip, Tally }
@@ -560,7 +559,6 @@ pub fn Machine.step(edit self) -> Cycle? fails Fault {
 fn Machine.advance_repeating(edit self) -> Cycle {
   proved require not @is_halted and @repeating
 
-  hint.no_inline()
   @advance(repeating: true)
 }
 
