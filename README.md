@@ -167,32 +167,45 @@ Tokens are separated by spaces or lines, and `;` starts a comment. A line ends w
 | `.zeros 100` | That many words of zeros |
 
 ## What's proved
-The claims compare the machine with three definitions that are never compiled. program.stet is the table of operations above, on plain lists with no registers. chip.stet adds the rules for the bus and for repeating, and controller.stet those for the lines. For any memory of fewer than 2^32 words, and any design:
-- Each operation leaves the stacks, memory and counter just as program.stet says, however many entries are in registers. A stall, a spill or a fill changes nothing that the program can see.
+The machine is proved to follow three plain definitions, which were written from this page and are never compiled. program.stet has the operations, with no registers. chip.stet adds the bus and repeating, and controller.stet adds the lines. The rules below hold for any words and any design.
+
+**Operations**
+- Each operation does what program.stet says, however many entries are in registers. A stall, a spill or a fill changes nothing that the program can see.
 - Memory changes only by a `store` or a `write`, and only at its address.
 - A conditional jump is taken exactly when its stack says so. A jump that's taken replaces just the bits of the counter that lie below its slot.
 - A jump repeats its word exactly when repeating is on, it's taken to that word's address, memory still holds the word, and no request is due. The counter then steps past the word, and slot 0 is next.
-- A cycle moves at most one entry, and none if it runs a fetch, literal, load or store. Stalls and background moves happen exactly when chip.stet says, and the transfer that `step` reports is the one that was made.
+- An operation faults if it would read or write outside memory, or underflow or overflow a stack, and for no other reason. The fault changes nothing, and names the right problem, operation and last word fetched.
+
+**Cycles**
+- A cycle spills or fills at most one entry, and none if it runs a fetch, literal, load or store. Stalls, spills and fills happen exactly when chip.stet says, and `step` reports the one that happened.
 - An operation runs as soon as the registers are ready for it, and stalls for at most three cycles before it runs or faults.
-- The background hardware never spills or fills past the opposite margin, so it doesn't undo its own work.
-- Each of the four counts is exact, `cycles()` goes up by one in each cycle, and each deepest figure is the greatest depth that its stack has had after a cycle.
-- A bad address, an underflow or an overflow is always a fault, and nothing else is. The fault names the right problem and operation, and the last word that was fetched if there was one. It changes nothing.
-- `next_op` names the operation that the next `step` runs, stalls on or faults on, and returns none exactly when the machine has halted.
-- `run_for` goes through the same cycles as calls of `step`, and meets the same fault. `run` returns the report of those cycles if the program halts within `max_cycles`, its fault if it meets one by then, and otherwise `OutOfCycles`.
-- The results or the fault that `run` reports are those of the program with no registers. So two designs with the same `max_depth`s that both halt under `run` give the same results and the same deepest figures.
+- A background spill leaves at least `margin` registers in use, and a background fill leaves at least `margin` free.
+- The counts, `cycles()` and the deepest figures are exact.
+- `next_op` names the operation that the next `step` runs, stalls on or faults on. It returns none exactly when the machine has halted.
+- `run_for(n)` leaves the machine as n calls of `step` would, and meets the same fault.
+
+**Whole runs**
+- `run` returns the report if the program halts within `max_cycles`, the fault if it meets one by then, and otherwise `OutOfCycles`.
+- Its results or its fault are those of the program with no registers. So if two designs have the same `max_depth`s and both halt, they give the same results and deepest figures.
 - If `run` halts with repeating off, it halts within the same `max_cycles` with it on. It has the same results, operations, stalls, background transfers and deepest figures, and no more fetches.
-- If a program halts after n operations and fetches, `run` doesn't fail when `max_cycles` is 4n or more.
-- `step`, `run_for`, `run`, `write` and `raise` don't panic, short of running out of memory or counting to 2^63.
+- If a program halts after n operations and fetches, a `max_cycles` of 4n is enough.
 
-And through any steps, writes and raises:
-- Requests are taken, and handlers end, exactly when controller.stet says, and each line's figures are the ones that it gives.
-- A write or a raise is refused exactly when the table of calls says, and then changes nothing. Otherwise a write changes only its word, and a raise only its line. Which `Refusal` a raise gives is only tested.
+**Writes and interrupts**
+- Requests are taken, handlers end, and each line's figures are counted exactly as controller.stet says.
+- A write or a raise is refused exactly when the table of calls says, and then changes nothing. Otherwise a write changes only its word, and a raise only its line.
 - Each raise that isn't refused is taken once, missed or still waiting.
-- A request that stays the most urgent one due waits at most 25 more cycles.
-- Tidy handlers don't change the results. Choose any addresses that the program, run alone, doesn't fetch or read, and write only to those. Say that each outermost handler, with any that interrupted it, reaches the `exit` that ends it with both stacks as it found them, and with memory changed only at those addresses. Then a run that halts outside a handler has the results that `run` gives, whenever lines were raised.
+- A request that stays the most urgent one due waits at most 25 more cycles. One that's disabled or held off can wait forever.
+- If your handlers are tidy and the program halts outside them, it has the results that `run` gives, whenever you raised lines.
+  - A handler is tidy if, on reaching the `exit` that ends it, both stacks are as it found them, and memory differs only in words that the uninterrupted program never fetches or reads. Your own writes have to keep to those words too.
+  - This doesn't cover a handler that takes its return address off R for a while, and meanwhile calls a subroutine or is interrupted. The inner `exit` can end it early. Its own line can then interrupt it, and the results can change.
 
-`assemble` and `assemble_with_labels` always end, and never return more than `max_words`, or more words than a machine can hold.
+**Limits**
+- `step`, `run_for`, `run`, `write` and `raise` don't panic, short of running out of memory or counting to 2^63.
+- `assemble` and `assemble_with_labels` always end, and never return more than `max_words`, or more words than a machine can hold.
 
-The three definitions were written from this page, and no proof can show that they match it. They also take each operation's opcode from the code. So tests run hand-packed examples, and compare generated programs, cycle by cycle, with a separate plain model (tests/model.tests), with and without writes, raises and repeating. tests/transparency.tests interrupts generated programs with tidy handlers. The rest of the assembler is only tested: which words it makes, the labels' addresses, which text it refuses, and that it doesn't panic. tests/reading_back.tests reads generated programs back from their words, and tests/line_endings.tests assembles generated lines with mixed endings. The text of each error and the defaults of a `Config` are only tested too.
+An argument that's out of range does panic: a `StackShape` outside its limits, more than 8 handlers, a memory of 2^32 words or more, or a number of cycles that's negative or over 2^56.
 
-A `StackShape` outside its limits, more than 8 handlers, or a memory of 2^32 words or more, is checked at run time and panics.
+## What's only tested
+- **That the three definitions match this page,** and that each operation has the opcode in its table. Tests run hand-packed examples. They also compare generated programs, cycle by cycle, with a separate plain model (tests/model.tests), with and without writes, raises and repeating. tests/transparency.tests interrupts generated programs with handlers that put everything back.
+- **The rest of the assembler:** which words it makes, the labels' addresses, which text it refuses, and that it doesn't panic. tests/reading_back.tests reads generated programs back from their words, and tests/line_endings.tests assembles generated lines with mixed endings.
+- Which `Refusal` a raise gives, the text of each error, and the defaults of a `Config`.
