@@ -25,3 +25,29 @@ All of it ran in an optimized build of a separate program that added the package
 4. **Should a jump be refused at the edge of a page of 2^27 words?** NOTES.md names this too. `.zeros 134217727 a: jump a` is refused as "too far away", though it jumps to its own word. Only a program of 512 MB or more can meet it.
 
 The open question in NOTES.md, on repeating while a request is due, still needs an answer. I saw no harm in the present one: `spin: jump spin`, raised after 5 cycles, waits 1 cycle with repeating on or off.
+
+## 2027-01-07, second review, at 653211b
+**No bug found.** The questions above are still open, and there are three more below.
+
+### What I tried
+- **Programs built from known answers:** 20,000, with nested arithmetic, branches, loops, recursion and far jumps. They ran from a separate program, on 3 to 64 registers, with up to 8 lines, a changing mask, and repeating on and off. Every result was right, and every raise was accounted for. Optimized, development and JavaScript builds printed the same reports.
+- **The ticket's "no slower":** instructions counted at f426e0a and now, for three programs with repeating off. Long runs take the same number, to within 0.04%, with or without interrupts. `step` takes 2% more, and `run_for(1)` under 4% more. Cases 1 to 5 give the ticket's totals with repeating on.
+- **Shipping:** `stet release` passes for the package and for a program that adds it, and so does that program's `stet prove deps`.
+- **Odd text:** 5 million jumbles of tokens, with no panic in assembling or running them.
+- **Changing one size:** assembly time grows about in step with one long line, CR endings, long names, and 2 million labels at one address. A million rounds of `write`, `raise`, `run_for` and `report` take 0.1 seconds, whether memory has 100 words or 100 million. `report` copies the data stack, so it takes 0.4 ms with a million entries.
+- **Named gaps** that needn't worry a user: a margin that adds stalls, a disabled request that waits, and `.zeros 4294967295`, which uses almost no memory in an optimized build while its words are untouched.
+
+### For the owner to decide
+Each of these does what README.md says.
+
+5. **Should a handler end at the `exit` of a subroutine that it calls?** It does if it has its return address off R just then. That's the gap in question 1, but it needs only one line, and it can hang the program. With `tick` on line 0:
+
+               7 fetch nop fetch halt
+       tick:   from_return literal saved store call helper
+               literal saved load to_return exit
+       helper: exit
+       saved:  .word 0
+
+   Raise the line after 2 cycles, and again after 3. It's **still running a million cycles later**, with no fault or miss. It halts with [7] if there's only the first raise, or if `call helper` is replaced by `fetch`.
+6. **Should I be told when the assembler splits a loop that would fit in one word?** Repeating then saves nothing, so its benefit depends on where the loop lands. `0 999 to_return again: increment increment increment increment increment count_down again halt` takes **8,006 cycles with repeating on or off**. With `nop fetch` in front, it takes 6,009 with it on and 7,008 with it off. A jump in the last slot can't reach its own word at one address in four. README.md's section on repeating doesn't mention this, so it could skew a comparison of designs.
+7. **Should a sweep over register counts panic at 3?** `StackShape { registers }` does, since the default margin of 2 is too large, as README.md warns. But the panic says only "The value doesn't meet its type's `where` clause", and doesn't name the margin.
