@@ -191,6 +191,54 @@ test "a handler that drops its return address and jumps away hasn't ended" {
   rig.expect_halt(9, [], [figures(1, 0, true, 6)])
 }
 
+test "a handler whose return address is off R isn't ended by a more urgent one's exit" {
+  source = """
+          7 fetch nop fetch halt
+    tick: exit
+    slow: from_return swap literal saved store
+          fetch literal saved load swap to_return exit
+    saved: .word 0
+    """
+
+  var rig = Rig { machine: machine_for(source, ["tick", "slow"]) }
+  rig.raise_at(2, 1)
+  rig.raise_at(8, 0)
+  rig.raise_at(8, 1)
+  rig.expect_halt(33, [7], [figures(1, 0, false, 0), figures(2, 0, false, 9)])
+  expect rig.interrupts() == [(3, 1), (9, 0), (18, 1)]
+}
+
+test "a handler whose return address is off R isn't ended by its subroutine's exit" {
+  source = """
+            7 fetch nop fetch halt
+    tick:   from_return literal saved store call helper
+            literal saved load to_return exit
+    helper: exit
+    saved:  .word 0
+    """
+
+  var rig = Rig { machine: machine_for(source, ["tick"]) }
+  rig.raise_at(2, 0)
+  rig.raise_at(3, 0)
+  rig.expect_halt(32, [7], [figures(2, 0, false, 12)])
+  expect rig.interrupts() == [(3, 0), (16, 0)]
+}
+
+test "a handler can be owed two exits at once" {
+  source = """
+           nop fetch halt
+    tick:  from_return call outer 2 swap to_return exit
+    outer: from_return call inner fetch to_return exit
+    inner: exit
+    """
+
+  var rig = Rig { machine: machine_for(source, ["tick"]) }
+  rig.raise_at(1, 0)
+  rig.raise_at(3, 0)
+  rig.expect_halt(40, [2, 2], [figures(2, 0, false, 17)])
+  expect rig.interrupts() == [(3, 0), (21, 0)]
+}
+
 test "an interrupt can take the place of a fetch that faulted" {
   var machine = machine_for("jump end tick: halt end:", ["tick"])
   expect machine.run_for(10) fails Fault { problem: :bad_address(2), .. }
