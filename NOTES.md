@@ -13,11 +13,12 @@
 7. Spilled entries share the bus with my program, but have no address that it can name. Its memory changes only by a `store` or by my own write, and only at that address.
 8. Which line endings my source uses never changes its words, its error or the line that the error names, so long as its lines are the same.
 9. The next operation that I'm told of is the one that the next cycle runs, stalls on or faults on, unless I write or raise first. If there's no next cycle, I'm told of none.
-10. If my handlers leave both stacks as they found them, return, and store nowhere that my program reads, then every run that halts gives the same results, whenever I raise lines.
+10. If my handlers keep to rule 15's condition, leave both stacks as they found them, return, and store nowhere that my program or another handler reads, then every run that halts gives the same results, whenever I raise lines.
 11. Each raise that isn't refused is taken once, missed or still waiting.
 12. A request that stays the most urgent one due waits at most 25 more cycles.
 13. A write or a raise takes no cycle and no bus, and one that's refused changes nothing.
 14. A whole run in one call that halts with repeating off also halts with it on. It has the same results, operations, stalls, background transfers and deepest stacks, and no more fetches.
+15. A handler doesn't end before its own return, wherever it keeps its return address, if each earlier `exit` inside it returns from a `call` or an interrupt and leaves the return stack as deep as that found it. The condition also allows an `exit` that leaves that stack deeper than the handler's base, such as a far jump with the return address still there.
 
 ## Other rules
 - A `store` or a write to the word that's running doesn't change its remaining slots, but does change a literal that hasn't been read yet.
