@@ -32,7 +32,7 @@
 - A write or a raise is accepted after a halt too. No more cycles pass, so no wait grows.
 - A missed raise has no wait of its own, and doesn't restart that of the request that's waiting.
 - If a raise could be refused for several reasons, the error names a missing line first, then the handler, then the mask.
-- Only an `exit` ends a handler. One that drops its return address and jumps away holds off its own line and the less urgent ones until a later `exit` leaves the return stack shallow enough.
+- Only an `exit` ends a handler. One that drops its return address and jumps away holds off its own line and the less urgent ones until a later `exit` leaves the return stack no deeper than its base, with none owed. The calls that my program makes meanwhile count as the handler's.
 - A label at the very end of the source has the address just past the last word.
 - The assembler skips a byte order mark at the start of the source, and nowhere else.
 - The assembler starts a new word after `fetch`, `exit` and `halt`, as it does after a jump.

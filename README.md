@@ -130,7 +130,10 @@ fn main() {
 - **Waiting.** A raised line has a request waiting until it's taken, even while it's disabled. Raising it again meanwhile is a miss, and the first request goes on waiting. A halt is final, so requests then just wait.
 - **Taking.** A request is due if its line is enabled, and is more urgent than that of every handler that has begun and not ended. Whenever the next cycle would be a fetch, the most urgent due request is taken instead. That's decided afresh each cycle, also after a stall.
 - **The interrupt** takes one cycle, and counts as an operation. It ends the word, pushes the counter on R, and sets the counter to the handler's address. It leaves the bus to the background hardware. It stalls or overflows just as `call` would, and until it runs the request is still waiting.
-- **Ending.** A handler ends at the first `exit` that leaves R no deeper than it was before its interrupt. One `exit` may end several.
+- **Ending.** A handler may take its return address off R for a while, as one that switches tasks does. Its *base* is the depth of R before its interrupt, and it's *owed* a number of exits, at first none. Until it ends:
+  - A `call` or a later interrupt that finds R no deeper than the base makes it owed one more. One that stalls or faults doesn't.
+  - An `exit` that leaves R no deeper than the base pays one if any is owed, and otherwise ends the handler.
+  - Each handler is judged by itself, so one `exit` may end several.
 - **The report's `lines`** give each line's `taken`, `missed`, `is_waiting` and `longest_wait`. A wait is the cycles from the raise up to, but not including, the one in which the interrupt runs. A request that's still waiting counts with its wait so far.
 
 Stalls and repeating can move the place where a write lands or a request is taken, so interrupted designs may differ in their results.
@@ -195,9 +198,11 @@ The machine is proved to follow three plain definitions, which were written from
 - A write or a raise is refused exactly when the table of calls says, and then changes nothing. Otherwise a write changes only its word, and a raise only its line.
 - Each raise that isn't refused is taken once, missed or still waiting.
 - A request that stays the most urgent one due waits at most 25 more cycles. One that's disabled or held off can wait forever.
+- A handler doesn't end before its own return, wherever it keeps its return address, if each earlier `exit` inside it returns from a `call` or an interrupt and leaves R as deep as that found it. An `exit` that leaves R deeper than the base is allowed too. Meanwhile no request on its line or a less urgent one is due.
+- Such a handler does end at an `exit` that leaves R at its base, if all of those calls and interrupts have returned.
 - If your handlers are tidy and the program halts outside them, it has the results that `run` gives, whenever you raised lines.
   - A handler is tidy if, on reaching the `exit` that ends it, both stacks are as it found them, and memory differs only in words that the uninterrupted program never fetches or reads. Your own writes have to keep to those words too.
-  - This doesn't cover a handler that takes its return address off R for a while, and meanwhile calls a subroutine or is interrupted. The inner `exit` can end it early. Its own line can then interrupt it, and the results can change.
+  - That's judged in the interrupted run. It's only tested that handlers which are tidy by themselves stay so when they interrupt each other. For that, none may store where another reads.
 
 **Limits**
 - `step`, `run_for`, `run`, `write` and `raise` don't panic, short of running out of memory or counting to 2^63.
@@ -206,6 +211,6 @@ The machine is proved to follow three plain definitions, which were written from
 An argument that's out of range does panic: a `StackShape` outside its limits, more than 8 handlers, a memory of 2^32 words or more, or a number of cycles that's negative or over 2^56.
 
 ## What's only tested
-- **That the three definitions match this page,** and that each operation has the opcode in its table. Tests run hand-packed examples. They also compare generated programs, cycle by cycle, with a separate plain model (tests/model.tests), with and without writes, raises and repeating. tests/transparency.tests interrupts generated programs with handlers that put everything back.
+- **That the three definitions match this page,** and that each operation has the opcode in its table. Tests run hand-packed examples. They also compare generated programs, cycle by cycle, with a separate plain model (tests/model.tests), with and without writes, raises and repeating. tests/transparency.tests interrupts generated programs with handlers that put everything back, wherever they keep their return addresses.
 - **The rest of the assembler:** which words it makes, the labels' addresses, which text it refuses, and that it doesn't panic. tests/reading_back.tests reads generated programs back from their words, and tests/line_endings.tests assembles generated lines with mixed endings.
 - Which `Refusal` a raise gives, the text of each error, and the defaults of a `Config`.

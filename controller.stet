@@ -8,6 +8,7 @@ pub spec data PlainLine {
   handler: u32,
   raised_at: Int? = none,     // When the request that's waiting was raised, in cycles.
   depth_before: Int? = none,  // The return stack's depth before the handler that hasn't ended.
+  exits_owed: Int = 0,        // How many exits that handler is owed.
   taken: Int = 0,
   missed: Int = 0,
   longest_wait: Int = 0,  // Of the requests that were taken.
@@ -31,14 +32,24 @@ pub spec fn PlainLine.begun(self, now: Int, depth: Int) -> PlainLine {
     ..self,
     raised_at: none,
     depth_before: depth,
+    exits_owed: 0,
     taken: @taken + 1,
     longest_wait: @longest_wait_by(now),
   }
 }
 
+// The line after a `call` or an interrupt that found the return stack this deep.
+pub spec fn PlainLine.after_call(self, depth: Int) -> PlainLine {
+  base = @depth_before else return self
+  if depth > base { self } else { PlainLine { ..self, exits_owed: @exits_owed + 1 } }
+}
+
+// The line after an `exit` that left the return stack this deep.
 pub spec fn PlainLine.after_exit(self, depth: Int) -> PlainLine {
-  before = @depth_before else return self
-  if depth > before { self } else { PlainLine { ..self, depth_before: none } }
+  base = @depth_before else return self
+  if depth > base { return self }
+  if @exits_owed > 0 { return PlainLine { ..self, exits_owed: @exits_owed - 1 } }
+  PlainLine { ..self, depth_before: none }
 }
 
 pub spec fn PlainLine.is_told_by(self, report: LineReport, now: Int) -> Bool {
@@ -138,19 +149,26 @@ pub spec fn Controller.next(self) -> Controller {
 
   claim if @cycle() is none { result == self }
 
+  found = @chip.program.return_stack.entries.size
+  called = @lines.map(line => line.after_call(found))
   if @line_to_take() is some(line) {
-    begun = @lines[line].begun(@now(), @chip.program.return_stack.entries.size)
+    begun = @lines[line].begun(@now(), found)
     return Controller {
       ..self,
       chip: @chip.next_interrupted(line, @lines[line].handler),
-      lines: if @cycle() is some(:ran(_, _)) { @lines.with_item_at(line, begun) } else { @lines },
+      lines: if @cycle() is some(:ran(_, _)) { called.with_item_at(line, begun) } else { @lines },
     }
   }
 
   chip = if @repeats() { @chip.next() } else { @chip.next_without_repeat() }
-  if @cycle() is not some(:ran(:opcode(:exit), _)) { return Controller { ..self, chip } }
-  depth = chip.program.return_stack.entries.size
-  Controller { ..self, chip, lines: @lines.map(line => line.after_exit(depth)) }
+  left = chip.program.return_stack.entries.size
+  lines = match @cycle() {
+    some(:ran(:opcode(:call), _)) => called
+    some(:ran(:opcode(:exit), _)) => @lines.map(line => line.after_exit(left))
+    else => @lines
+  }
+
+  Controller { ..self, chip, lines }
 }
 
 // The controller after this many cycles, or as it was when it halted or faulted.

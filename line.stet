@@ -22,8 +22,10 @@ pub type Line {
   pub readonly handler: u32,
   raised_at: Time? = none,  // This is none unless a request is waiting.
 
-  // While the handler has begun and not ended, this is the return stack's depth before it began.
+  // While the handler has begun and not ended, this is its base: the return stack's depth before it
+  // began.
   depth_before: Size? = none,
+  exits_owed: Int = 0,  // How many more exits can leave that stack within the base, and not end it.
   taken: Int = 0,
   missed: Int = 0,
   longest_wait: Int = 0,  // Of the requests that were taken.
@@ -44,12 +46,25 @@ pub fn Line.begin_handler(edit self, now: Time, return_depth: Size) {
   @longest_wait = @longest_wait_by(now)
   @raised_at = none
   @depth_before = return_depth
+  @exits_owed = 0
   count(edit @taken)
 }
 
-// Ends the handler, if an `exit` has left the return stack no deeper than it was before it began.
+// A `call` or an interrupt has found the return stack this deep. If the handler's return address is
+// off the stack, the `exit` that comes back will look like the handler's own.
+pub fn Line.note_call(edit self, return_depth: Size) {
+  if @is_within_base(return_depth) { count(edit @exits_owed) }
+}
+
+// An `exit` has left the return stack this deep.
 pub fn Line.note_exit(edit self, return_depth: Size) {
-  if @depth_before is some(before) and return_depth <= before { @depth_before = none }
+  if not @is_within_base(return_depth) { return }
+  if @exits_owed > 0 { @exits_owed -= 1 } else { @depth_before = none }
+}
+
+// Whether the handler is running, and this is no deeper than its base.
+fn Line.is_within_base(self, return_depth: Size) -> Bool {
+  @depth_before is some(before) and return_depth <= before
 }
 
 pub fn Line.report(self, now: Time) -> LineReport {
@@ -70,6 +85,7 @@ pub spec fn Line.as_plain(self) -> PlainLine {
     handler: @handler,
     raised_at: @raised_at,
     depth_before: @depth_before,
+    exits_owed: @exits_owed,
     taken: @taken,
     missed: @missed,
     longest_wait: @longest_wait,

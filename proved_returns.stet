@@ -28,6 +28,9 @@ pub proof fn runs_until_its_own_return(history: History, line: LineNumber, begin
   claim if exit_depth(history, n) == base and unreturned(history, begin, n).is_empty() {
     not is_running(history.at(n + 1), line)
   }
+
+  is_owed_its_calls(history, line, begin, n)
+  if n < history.events.size { event_keeps_count(history, line, n) }
 }
 
 // After n events, this has the depth of the return stack that each call or interrupt since `begin`
@@ -62,4 +65,50 @@ spec fn depth(controller: Controller) -> Int { controller.chip.program.return_st
 
 spec fn is_running(controller: Controller, line: Int) -> Bool {
   controller.lines.get(line)?.depth_before is not none
+}
+
+// The rest of this file is the proof.
+
+proof fn is_owed_its_calls(history: History, line: LineNumber, begin: Int, n: Int) {
+  spec base = depth(history.at(begin))
+  spec lines = history.at(n).lines
+
+  require 0 <= begin < n <= history.events.size
+  require cycle_of(history, begin) is some(:ran(:interrupt(taken), _)) and taken == line
+  require every i in begin + 1..n {
+    if exit_depth(history, i) is some(left) {
+      unreturned(history, begin, i).has(left) or left > base
+    }
+  }
+
+  claim line < lines.size and lines[line].depth_before == base
+  claim lines[line].exits_owed == unreturned(history, begin, n).count(found => found <= base)
+
+  if n == begin + 1 {
+    unfold history.at(begin).next()
+  } else {
+    is_owed_its_calls(history, line, begin, n - 1)
+    event_keeps_count(history, line, n - 1)
+  }
+}
+
+proof fn event_keeps_count(history: History, line: LineNumber, i: Int) {
+  spec before = history.at(i)
+  spec after = history.at(i + 1)
+
+  require 0 <= i < history.events.size, line < before.lines.size, is_running(before, line)
+
+  spec was = before.lines[line]
+  spec expected = match cycle_of(history, i) {
+    some(:ran(:opcode(:call) | :interrupt(_), _)) => was.after_call(depth(before))
+    some(:ran(:opcode(:exit), _)) => was.after_exit(depth(after))
+    else => was
+  }
+
+  claim after.lines.size == before.lines.size
+  claim after.lines[line].depth_before == expected.depth_before
+  claim after.lines[line].exits_owed == expected.exits_owed
+
+  unfold before.next()
+  unfold before.chip.cycle()
 }

@@ -573,9 +573,14 @@ inline fn Machine.advance(edit self, repeating: Bool) -> Cycle {
 
   claim if succeeds { @is_halted == (result is :ran(:opcode(:halt), _)) }
 
+  proof unfold before.next()
   if @line_to_take() is some(line) { return @interrupt(line) }
   cycle = @dispatch()
-  if cycle is :ran(:opcode(:exit), _) { @end_handlers() }
+  if cycle is :ran(:opcode(:exit), _) {
+    @note_exit()
+  } else if cycle is :ran(:opcode(:call), _) {
+    @note_call(@return_stack.depth - 1)
+  }
 
   // A request that's due needs the fetch's place, or a one-word loop could keep it waiting forever.
   if repeating and @can_repeat_after(cycle) and @line_to_take() is none { @start_word(@word) }
@@ -590,7 +595,23 @@ inline fn Machine.can_repeat_after(self, cycle: Cycle) -> Bool {
     and @memory[@counter] == @word
 }
 
-inline fn Machine.end_handlers(edit self) {
+// Tells each line of a `call` or an interrupt that found the return stack this deep.
+inline fn Machine.note_call(edit self, depth: Size) {
+  spec before = (old self).as_controller().lines
+  claim @as_controller().lines == before.map(line => line.after_call(depth))
+  claim identical(self, Machine { ..old self, lines: @lines })
+
+  for number in 0..@lines.size {
+    invariant @lines.size == before.size and every i in 0..@lines.size {
+      @lines[i].as_plain() == if i < number { before[i].after_call(depth) } else { before[i] }
+    }
+
+    @lines[number].note_call(depth)
+  }
+}
+
+// Tells each line of an `exit`, which may end its handler.
+inline fn Machine.note_exit(edit self) {
   spec before = (old self).as_controller().lines
   claim @as_controller().lines == before.map(line => line.after_exit(@return_stack.depth))
   claim identical(self, Machine { ..old self, lines: @lines })
@@ -619,6 +640,7 @@ fn Machine.interrupt(edit self, line: LineNumber) -> Cycle {
     return @stall(operation, @cure(obstacle, :return_stack, operation))
   }
 
+  @note_call(@return_stack.depth)
   @lines[line].begin_handler(@counts.cycles(), @return_stack.depth)
   @return_stack.push(@counter)
   @finish_word(@lines[line].handler)

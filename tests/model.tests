@@ -59,6 +59,9 @@ fn PlainStack.background(edit self) -> Transfer? {
   none
 }
 
+// A handler that hasn't ended. Its base is the return stack's depth before its interrupt.
+type Handler { line: Int, base: Int, owed: Int = 0 }
+
 pub type Model {
   pub memory: List<u32>,
   pub counter: Int = 0,
@@ -73,7 +76,7 @@ pub type Model {
   mask_address: u32?,
   figures: List<LineReport>,
   waits: Map<Int, Int> = Map(),  // Each line that has a request, and its wait so far.
-  begun: List<(Int, Int)> = [],  // Each handler that hasn't ended, and the depth before it began.
+  begun: List<Handler> = [],
 }
 
 pub fn Model.new(words: [u32], config: Config) -> Model {
@@ -120,7 +123,7 @@ fn Model.is_enabled(self, line: Int) -> Bool {
 }
 
 pub fn Model.most_urgent_due(self) -> Int? {
-  @waits.keys().filter(line => @is_enabled(line) and @begun.all(((other, _)) => line < other)).min()
+  @waits.keys().filter(line => @is_enabled(line) and @begun.all(other => line < other.line)).min()
 }
 
 fn number_of(bits: [Int]) -> Int {
@@ -172,11 +175,20 @@ fn Model.step_interrupt(edit self, line: u8) -> Cycle {
   @waits.swap_remove(line)
   @figures[line].is_waiting = false
   @figures[line].taken += 1
-  @begun.push((line, @returns.items.size))
-  @returns.push(@counter)
+  base = @returns.items.size
+  @push_return_address()
+  @begun.push(Handler { line, base })
   (@counter, @bits) = (@handlers[line], [])
   @counts.operations += 1
   :ran(:interrupt(line), @background())
+}
+
+fn Model.push_return_address(edit self) {
+  for edit handler in @begun {
+    if @returns.items.size <= handler.base { handler.owed += 1 }
+  }
+
+  @returns.push(@counter)
 }
 
 fn Model.step_opcode(edit self, op: Op) -> Cycle {
@@ -240,11 +252,16 @@ fn Model.execute(edit self, op: Op) {
     :halt => @is_halted = true
     :exit => {
       (@counter, @bits) = (@returns.pop(), [])
-      @begun.retain(((_, depth)) => @returns.items.size > depth)
+      for edit handler in @begun {
+        if @returns.items.size <= handler.base { handler.owed -= 1 }
+      }
+
+      // An exit that wasn't owed has ended its handler.
+      @begun.retain(handler => handler.owed >= 0)
     }
     :jump => @jump_if(true)
     :call => {
-      @returns.push(@counter)
+      @push_return_address()
       @jump_if(true)
     }
     :jump_if_zero => @jump_if(@values.pop() == 0)
