@@ -136,6 +136,10 @@ fn main() {
   - Each handler is judged by itself, so one `exit` may end several.
 - **The report's `lines`** give each line's `taken`, `missed`, `is_waiting` and `longest_wait`. A wait is the cycles from the raise up to, but not including, the one in which the interrupt runs. A request that's still waiting counts with its wait so far.
 
+The processor can't know what every `exit` is for, so ending has these limits:
+- While the return address is off R, a far jump by `to_return exit` counts like any other `exit`, so it can end the handler early. And a `call` that never returns stays owed, so the handler's own return doesn't end it.
+- A handler that drops its return address and jumps away goes on holding off its line, and the less urgent ones. To restart your program, it should push the address and `exit`, as in `from_return drop literal start to_return exit`.
+
 Stalls and repeating can move the place where a write lands or a request is taken, so interrupted designs may differ in their results.
 
 ## Repeating

@@ -151,8 +151,25 @@ test "any words run as they do on the model, through any events" (
   _ = compare_events(words, config, events)
 }
 
-// The words after a lively program are handlers, some of which meddle with the return stack.
-fn compare_interrupted(seed: Int, repeating: Bool = false) -> List<Outcome> {
+// Some of these handlers meddle with the return stack.
+const short_handlers: List<Text> = [
+  "exit",
+  "nop fetch nop fetch exit",
+  "from_return drop exit",
+  "from_return from_return fetch to_return to_return exit",
+  "copy_return to_return exit",
+]
+
+// These call or jump while their return address is off it, so some end early, or never.
+const calling_handlers: List<Text> = [
+  "from_return call sub to_return exit sub: exit",
+  "from_return from_return call sub to_return to_return exit sub: exit",
+  "from_return call away away: from_return drop to_return exit",
+  "from_return literal far to_return exit far: to_return exit",
+]
+
+// The words after a lively program are handlers, which are drawn from these sources.
+fn compare_interrupted(seed: Int, sources: [Text], repeating: Bool = false) -> List<Outcome> {
   var rng = random.new(seed), words = lively_program(edit rng)
 
   // A lively program soon faults, so half of them start with a loop that keeps the registers full.
@@ -164,14 +181,8 @@ fn compare_interrupted(seed: Int, repeating: Bool = false) -> List<Outcome> {
   var handlers = List<u32>()
   for _ in 0..min(rng.below(16), 8) {
     handlers.push(u32(if rng.below(8) == 0 { rng.below(words.size + 20) } else { words.size }))
-    source = [
-      "exit",
-      "nop fetch nop fetch exit",
-      "from_return drop exit",
-      "from_return from_return fetch to_return to_return exit",
-      "copy_return to_return exit",
-    ][rng.below(5)]
-    words.append(stackcpu.assemble(source, max_words: 3))
+    source = ".zeros {words.size} {sources[rng.below(sources.size)]}"
+    words.extend(stackcpu.assemble(source, max_words: 200)[words.size..])
   }
 
   mask_address = u32(rng.below(words.size + 2))
@@ -196,13 +207,17 @@ fn compare_interrupted(seed: Int, repeating: Bool = false) -> List<Outcome> {
 }
 
 test "interrupted programs run as they do on the model" (seed: Int, repeating: Bool) {
-  _ = compare_interrupted(seed, repeating)
+  _ = compare_interrupted(seed, short_handlers, repeating)
+}
+
+test "handlers that call are owed exits as they are on the model" (seed: Int, repeating: Bool) {
+  _ = compare_interrupted(seed, short_handlers + calling_handlers, repeating)
 }
 
 test "the interrupted programs take and stall on every line, and move entries in the background" {
   var seen = Set<Text>()
   for seed in 0..300 {
-    for outcome in compare_interrupted(seed) {
+    for outcome in compare_interrupted(seed, short_handlers) {
       match outcome {
         :cycle(:ran(:interrupt(line), none)) => seen.add("ran {line}")
         :cycle(:ran(:interrupt(_), some(transfer))) => seen.add("background {transfer.stack}")

@@ -239,6 +239,110 @@ test "a handler can be owed two exits at once" {
   expect rig.interrupts() == [(3, 0), (21, 0)]
 }
 
+test "a handler that returns to another task ends there" {
+  source = """
+    first:  jump first
+    second: jump second
+    tick:   from_return literal other load to_return literal other store exit
+    other:  .word second
+    """
+
+  var rig = Rig { machine: machine_for(source, ["tick"]) }
+  rig.raise_at(2, 0)
+  rig.raise_at(3, 0)
+  rig.run_to(12)
+  expect rig.machine.counter == 1
+  rig.run_to(22)
+  expect rig.machine.counter == 0 and rig.machine.report().lines == [figures(2, 0, false, 9)]
+  expect rig.interrupts() == [(3, 0), (13, 0)]
+}
+
+// Line 0's handler, `tick`, has been raised at 1, and again at 3, just after its interrupt.
+fn raised_twice(source: Str) -> Rig {
+  var rig = Rig { machine: machine_for(source, ["tick"]) }
+  rig.raise_at(1, 0)
+  rig.raise_at(3, 0)
+  rig
+}
+
+const restart = "nop fetch back: call sub fetch halt sub: exit tick: from_return drop"
+
+test "a handler that jumps away isn't ended by the exit of the program's subroutine" {
+  var rig = raised_twice("{restart} jump back")
+  rig.expect_halt(14, [], [figures(1, 0, true, 11)])
+  expect rig.interrupts() == [(3, 0)]
+}
+
+test "a handler ends if it restarts the program by an exit" {
+  var rig = raised_twice("{restart} literal back to_return exit")
+  rig.expect_halt(23, [], [figures(2, 0, false, 6)])
+  expect rig.interrupts() == [(3, 0), (10, 0)]
+}
+
+test "a far jump ends a handler whose return address is off R" {
+  var rig = raised_twice("nop fetch halt tick: from_return literal far to_return exit far: halt")
+  rig.run_to(8)
+  expect rig.trace[7] == :ran(:opcode(:exit), none) and rig.machine.next_op() == :interrupt(0)
+}
+
+test "a far jump pays an exit that's owed, so the subroutine's return ends the handler" {
+  source = """
+          nop fetch halt
+    tick: from_return call sub halt
+    sub:  from_return literal far to_return exit
+    far:  to_return exit
+    """
+
+  var rig = raised_twice(source)
+  rig.run_to(15)
+  expect rig.trace[13] == :ran(:opcode(:exit), none) and rig.interrupts() == [(3, 0), (15, 0)]
+}
+
+test "a call that never returns stays owed, if the return address was off R" {
+  off = "nop fetch halt tick: from_return call away away: from_return drop to_return exit"
+  var rig = raised_twice(off)
+  rig.expect_halt(13, [], [figures(1, 0, true, 10)])
+
+  rig = raised_twice("nop fetch halt tick: call away away: from_return drop exit")
+  rig.expect_halt(18, [], [figures(2, 0, false, 6)])
+}
+
+test "one exit can end one handler and pay another" {
+  source = "nop fetch halt fast: exit slow: from_return fetch to_return exit"
+  var rig = Rig { machine: machine_for(source, ["fast", "slow"]) }
+  rig.raise_at(2, 1)
+  rig.raise_at(5, 0)
+  rig.raise_at(6, 0)
+  rig.raise_at(6, 1)
+  rig.expect_halt(22, [], [figures(2, 0, false, 2), figures(2, 0, false, 8)])
+  expect rig.interrupts() == [(3, 1), (6, 0), (9, 0), (15, 1)]
+}
+
+test "a call or an interrupt that stalls first is still owed just one exit" {
+  // `slow` empties R, and then fills its registers with all but the return address.
+  source = """
+          1 to_return 2 to_return 3 to_return halt
+    fast: exit
+    slow: from_return from_return from_return from_return to_return to_return
+          to_return call fast to_return exit
+    """
+
+  (inner, stalled) = each(("call fast", stackcpu.Operation.opcode(:call)), ("fetch", :interrupt(0)))
+
+  tight = StackShape { registers: 3, margin: 0 }
+  var rig = Rig {
+    machine: machine_for(source.replace("call fast", inner), ["fast", "slow"], tight),
+  }
+
+  rig.raise_at(7, 1)
+  rig.raise_at(9, 1)
+  rig.run_to(19)
+  if stalled is :interrupt(line) { rig.machine.raise(line) }
+  rig.run_to(26)
+  expect rig.trace[19] == :stalled(stalled, return_spill)
+  expect rig.trace[25] == :ran(:opcode(:exit), none) and rig.machine.next_op() == :interrupt(1)
+}
+
 test "an interrupt can take the place of a fetch that faulted" {
   var machine = machine_for("jump end tick: halt end:", ["tick"])
   expect machine.run_for(10) fails Fault { problem: :bad_address(2), .. }
