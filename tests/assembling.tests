@@ -47,6 +47,31 @@ test "a label can be pushed, and then loaded from or jumped to" {
   expect results_of("literal there to_return exit 1 there: 2 halt") == [2]
 }
 
+const needs_word = "follows a word of data, and each word of data needs its own .word"
+
+test "a bare number after a word of data is refused, even on a later line" {
+  (source, place) = each(
+    ("literal table increment load halt table: .word 10 20 30", "line 1: 20"),
+    ("a: .word a -1", "line 1: -1"),
+    (".word 1 ; one\n0x2", "line 2: 0x2"),
+  )
+
+  expect assemble(source) fails AssemblyError(error) and "{error}" == "{place} {needs_word}"
+}
+
+test "a token after a word of data that isn't a number is refused as it is anywhere else" {
+  expect assemble(each(".word 1 2x", ".word 1 4294967296")) fails AssemblyError {
+    mistake: :bad_number,
+    ..,
+  }
+}
+
+test "data can be followed by more data, a `literal` or a label, and zeros by a number" {
+  expect results_of("literal table increment load halt table: .word 10 .word 20 .word 30") == [20]
+  expect assemble(each(".word 10 literal 20", ".word 10 next: 20")) == [10, 1073741824, 20]
+  expect assemble(".zeros 2 3") == [0, 0, 1073741824, 3]
+}
+
 test "a jump stays in the last slot only if two bits can reach its label" {
   nops = 0b00001_00001_00001_00001_00001 << 7
   jump = 0b00100
