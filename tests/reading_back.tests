@@ -47,7 +47,17 @@ fn text_of(statement: Statement) -> Text {
   }
 }
 
-fn source_of(program: [Statement]) -> Text { program.map(text_of).join("; a: 1 ; nop\n") }
+// Whether a bare number in this statement's place would look like more data.
+fn follows_data(program: [Statement], i: Int) -> Bool { program.get(i - 1) is some(:data(_)) }
+
+fn lines_of(program: [Statement]) -> List<Text> {
+  List.filled_by(program.size, i => match program[i] {
+    :literal(:number(_)) if follows_data(program, i) => "literal {text_of(program[i])}"
+    statement => text_of(statement)
+  })
+}
+
+fn source_of(program: [Statement]) -> Text { lines_of(program).join("; a: 1 ; nop\n") }
 
 type Reader {
   words: List<u32>,
@@ -121,6 +131,39 @@ test "the words say just what the source does" (seed: Int) {
   assembly = stackcpu.assemble_with_labels(source_of(program), max_words: 20_000)
   expect assembly.words == reader.words and assembly.labels.size == label_count
   for label, address in reader.labels { expect assembly.labels["l{label}"] == address }
+}
+
+test "a table anywhere in a program holds just its data, or is refused" (seed: Int) {
+  var rng = random.new(seed), program = any_program(seed)
+  values = List.filled_by(rng.between(1, 5), _ => any_value(edit rng))
+  at = rng.below(program.size + 1)
+
+  // The table's writer leaves out some of the `.word`s that come before numbers.
+  var table = "table:", line = at + 1, stray: (Int, Text)? = none
+  for i, value in values {
+    (gap, endings) = [(" ", 0), ("\t", 0), ("\n", 1), (" ; .word\r\n\r", 2)][rng.below(4)]
+    line += endings
+    operand = text_of(:data(value)).trim_prefix(".word ")
+    if i > 0 and value is :number(_) and rng.below(3) == 0 {
+      number = [text_of(:literal(value)), operand][rng.below(2)]
+      table.add(gap + number)
+      if stray is none { stray = (line, number) }
+    } else {
+      table.add("{gap}.word {operand}")
+    }
+  }
+
+  source = (lines_of(program[..at]) + ["{table} end:"] + lines_of(program[at..])).join("\n")
+  assembly = stackcpu.assemble_with_labels(source, max_words: 20_000) catch error {
+    expect (error.line, error.token) == stray and "{error}".ends_with("needs its own .word")
+    return
+  }
+
+  labels = assembly.labels
+  expect assembly.words[labels["table"]..labels["end"]] == values.map(value => match value {
+    :number(number) => number
+    :label(label) => labels["l{label}"]
+  })
 }
 
 test "max_words refuses just the programs that are longer" (seed: Int) {
