@@ -34,6 +34,7 @@
 - If a raise could be refused for several reasons, the error names a missing line first, then the handler, then the mask.
 - Only an `exit` ends a handler. One that drops its return address and jumps away holds off its own line and the less urgent ones until a later `exit` leaves the return stack no deeper than its base, with none owed. The calls that my program makes meanwhile count as the handler's.
 - A label at the very end of the source has the address just past the last word.
+- A token after a `.word` that only starts like a number, such as `2x` or one that's too large, is refused as not being a number that fits. A bare number after `.zeros` is a literal.
 - The assembler skips a byte order mark at the start of the source, and nowhere else.
 - The assembler starts a new word after `fetch`, `exit` and `halt`, as it does after a jump.
 - The assembler refuses a jump whose label is outside the counter's page of 2^27 words, and doesn't replace it with `to_return exit`. So a jump in a page's last word can't go back into that page.

@@ -170,7 +170,7 @@ Tokens are separated by spaces or lines, and `;` starts a comment. A line ends w
 | `name:` | A label, which starts a new word |
 | `jump name` | A jump, and likewise `call`, `jump_if_zero` and `count_down`. It gets a new word unless it's sure to reach from the next free slot |
 | `literal name` | A label's address, as a literal |
-| `.word 7`, `.word name` | A word of data |
+| `.word 7`, `.word name` | A word of data. Each needs its own `.word`, so a bare number straight after one is refused, even on a later line. If you mean it as code, write `literal` or a label before it |
 | `.zeros 100` | That many words of zeros |
 
 ## What's proved
@@ -216,5 +216,5 @@ An argument that's out of range does panic: a `StackShape` outside its limits, m
 
 ## What's only tested
 - **That the three definitions match this page,** and that each operation has the opcode in its table. Tests run hand-packed examples. They also compare generated programs, cycle by cycle, with a separate plain model (tests/model.tests), with and without writes, raises and repeating. tests/transparency.tests interrupts generated programs with handlers that put everything back, wherever they keep their return addresses.
-- **The rest of the assembler:** which words it makes, the labels' addresses, which text it refuses, and that it doesn't panic. tests/reading_back.tests reads generated programs back from their words, and tests/line_endings.tests assembles generated lines with mixed endings.
+- **The rest of the assembler:** which words it makes, the labels' addresses, which text it refuses, and that it doesn't panic. tests/reading_back.tests reads generated programs and tables back from their words, and tests/line_endings.tests assembles generated lines with mixed endings.
 - Which `Refusal` a raise gives, the text of each error, and the defaults of a `Config`.

@@ -10,6 +10,7 @@ pub type Mistake =
   | unknown_label
   | out_of_reach
   | too_large
+  | number_after_data
 
 // `token` is the part of the source that's at fault.
 pub data AssemblyError { line: Int, token: Text, mistake: Mistake }
@@ -25,6 +26,7 @@ AssemblyError is Shown {
       :unknown_label => "isn't defined"
       :out_of_reach => "is too far away, even for a jump that has a word to itself"
       :too_large => "would make the program longer than max_words"
+      :number_after_data => "follows a word of data, and each word of data needs its own .word"
     }
 
     "line {@line}: {@token} {what}"
@@ -127,7 +129,13 @@ fn parse(tokens: [Token], labels: Map<Text, Size>) -> List<Item> {
       (_, ".word") => :data(value_of(operand, labels))
       (_, ".zeros") => :zeros(unsigned_of(operand.text) else fail operand.error(:bad_number))
       _ if token.text.ends_with(":") => :label
-      _ if looks_like_number(token) => :literal(value_of(token, labels))
+      _ if looks_like_number(token) => {
+        value = value_of(token, labels)
+
+        // As code, it would put a word of opcodes in what may be meant as a table.
+        if items.last()?.statement is some(:data(_)) { fail token.error(:number_after_data) }
+        :literal(value)
+      }
       else => fail token.error(:unknown_word)
     }
 

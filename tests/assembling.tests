@@ -209,6 +209,7 @@ test "a mistake says what's wrong" {
     (:unknown_label, "isn't defined"),
     (:out_of_reach, "is too far away, even for a jump that has a word to itself"),
     (:too_large, "would make the program longer than max_words"),
+    (:number_after_data, "follows a word of data, and each word of data needs its own .word"),
   )
 
   error = AssemblyError { line: 4, token: "again", mistake }
