@@ -160,6 +160,16 @@ That's one cycle saved for each jump back, so this loop takes two cycles a turn 
 - **A word that has changed is fetched.** The jump looks, with no bus, at whether memory still holds the same value, so storing the same word back costs nothing.
 - **A request that's due comes first.** If one is due when the jump runs, the word doesn't repeat, and the interrupt takes the fetch's place as usual. So `spin: jump spin` can still be interrupted.
 
+**A loop's address can split it, so that repeating saves nothing.** A jump that can't reach its label from its slot gets a word of its own, and the assembler doesn't move a loop to avoid that, or warn you. In slot 5 a jump has two address bits, so a loop of six operations is split at one address in four, and at one more for each of its literals. In slot 4 it's one address in 128, and again one more for each literal.
+
+| `0 999 to_return again: increment increment increment increment increment count_down again halt` | Cycles with `repeating` | Without |
+|-|-|-|
+| As it is, with `again` at 3 | 8,006 | 8,006 |
+| With `nop fetch` in front, and `again` at 4 | 6,009 | 7,008 |
+
+- **To tell,** put a label just after the jump, and call `assemble_with_labels`. The loop fits if its two labels differ by 1, plus 1 for each literal. Or run it both ways: a split loop adds as much to `counts.fetches` with repeating on as with it off.
+- **To mend it,** move the loop on a word at a time until it fits. A `.zeros 1` just before its label does that, and costs one fetch on the way in. A loop of six operations with three or more literals fits nowhere, so shorten it. Look again whenever the code above the loop changes.
+
 ## Assembly
 Tokens are separated by spaces or lines, and `;` starts a comment. A line ends with LF, with CR LF, or with a CR that no LF follows, and with nothing else. One source may mix them, and each ends a comment and counts toward the line that an error names.
 

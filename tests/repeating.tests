@@ -121,6 +121,34 @@ test "case 7: a call that repeats overflows after its one fetch" {
   expect unwatched == machine
 }
 
+const full_loop = "again: increment increment increment increment increment count_down again"
+
+fn counts_of(source: Str, config: Config) -> Counts {
+  stackcpu.run(stackcpu.assemble(source, max_words: 100), 10_000, config).counts
+}
+
+test "a loop that its address splits saves nothing, until it's moved" {
+  (start, cycles_on, cycles_off) = each(
+    ("0 999 to_return", 8006, 8006),
+    ("nop fetch 0 999 to_return", 6009, 7008),
+    ("0 999 to_return .zeros 1", 6008, 7007),
+  )
+
+  source = "{start} {full_loop} halt"
+  expect counts_of(source, on).cycles() == cycles_on
+  expect counts_of(source, off).cycles() == cycles_off
+}
+
+test "a loop of six operations is split at one address in four, and one more for each literal" {
+  (literals, gap) = (each(0..=4), each(0..8))
+  body = "7 ".repeat(literals) + "nop ".repeat(5 - literals)
+  source = "1 to_return .zeros {gap} again: {body} count_down again end: halt"
+  labels = stackcpu.assemble_with_labels(source, max_words: 100).labels
+  is_split = labels["again"] % 4 + literals >= 3
+  expect labels["end"] - labels["again"] == 1 + literals + Int(is_split)
+  expect (counts_of(source, on).fetches == counts_of(source, off).fetches) == is_split
+}
+
 test "jump_if_zero repeats only while it's taken" {
   source = "1 0 0 again: jump_if_zero again halt"
   expect figures(source, on) == ([], 10, 3) and figures(source, off) == ([], 12, 5)
