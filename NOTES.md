@@ -1,7 +1,7 @@
 # Notes
 
 ## Open questions
-- **Should a word repeat while a request is due?** The ticket on repeating makes no exception for one. But a request is only taken in place of a fetch, so `spin: jump spin` would keep it waiting forever, against rule 12. That rule wins: a jump doesn't repeat its word if a request is due when it runs, even if the loop was about to end.
+None.
 
 ## Rules that must always hold
 1. Spilling never changes what my program pops, however few registers there are and whenever the background hardware runs. But stalls and repeating can move the place in my program where a write lands or a request is taken, so designs that I write to or interrupt may differ in their results.
@@ -23,6 +23,7 @@
 ## Other rules
 - A `store` or a write to the word that's running doesn't change its remaining slots, but does change a literal that hasn't been read yet.
 - Whether a word repeats is settled when its jump runs. A write or a raise just after that cycle finds the word already running, so it goes round once more.
+- A jump doesn't repeat its word if a request is due when it runs, even if the loop was about to end.
 - A request that isn't due, because it's disabled or a handler holds it off, doesn't stop a word from repeating.
 - A loop that was interrupted fetches its word when the handler returns, and then repeats it again.
 - If an operation has a problem with both stacks, the fault names the data stack.

@@ -51,3 +51,9 @@ Each of these does what README.md says.
    Raise the line after 2 cycles, and again after 3. It's **still running a million cycles later**, with no fault or miss. It halts with [7] if there's only the first raise, or if `call helper` is replaced by `fetch`.
 6. **Should I be told when the assembler splits a loop that would fit in one word?** Repeating then saves nothing, so its benefit depends on where the loop lands. `0 999 to_return again: increment increment increment increment increment count_down again halt` takes **8,006 cycles with repeating on or off**. With `nop fetch` in front, it takes 6,009 with it on and 7,008 with it off. A jump in the last slot can't reach its own word at one address in four. README.md's section on repeating doesn't mention this, so it could skew a comparison of designs.
 7. **Should a sweep over register counts panic at 3?** `StackShape { registers }` does, since the default margin of 2 is too large, as README.md warns. But the panic says only "The value doesn't meet its type's `where` clause", and doesn't name the margin.
+
+## 2027-01-07, the owner's answers
+None of the questions above is still open.
+- **Changed:** a handler now runs until its own return (1 and 5), and a bare number after a word of data is refused (2).
+- **Kept, with a warning in README.md:** a handler that jumps away holds off its line (3), and a loop's address can split it (6).
+- **Kept:** a jump that can't reach is refused (4), three registers with the default margin panic (7), and a word doesn't repeat while a request is due.
