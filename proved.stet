@@ -104,6 +104,7 @@ proof fn cycle_follows_its_program(chip: Chip) {
       chip.program
     }
 
+  // A repeat is two of the program's steps: the jump, and the fetch that it skips.
   if chip.repeats() { repeat_is_a_fetch(chip.program) }
 }
 

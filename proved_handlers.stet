@@ -137,7 +137,6 @@ proof fn keeps_pace(history: History, scratch: [Int], n: Int) {
     spec before = history.at(n - 1)
     spec was_alone = start.after(progress(history, n - 1))
     keeps_pace(history, scratch, n - 1)
-    prove is_tidy(history, n - 1, scratch)
     keeps_its_design(before)
     match history.events[n - 1] {
       :step => if is_in_handler(before) {

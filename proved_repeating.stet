@@ -70,7 +70,6 @@ proof fn fetch_catches_up(chip: Chip, saved: Int) {
 
   waits_less(chip)
   unfold chip.next()
-  unfold chip.next_without_repeat()
   repeat_is_a_fetch(chip.program)
   unfold fetching.cycle()
   unfold fetching.next_without_repeat()
