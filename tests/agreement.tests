@@ -1,17 +1,21 @@
 // Runs generated programs on the real machine and on the plain model, and compares every cycle.
 import random
-import stackcpu { Config, Cycle, Machine, Op, Problem, StackShape }
+import stackcpu { Config, Cycle, Machine, Op, Problem }
 import ./model { Model }
+import ./rig { any_shape, run_both_ways }
 
 type Outcome = cycle(Cycle) | fault(Problem)
 
-fn real_outcome(edit machine: Machine) -> Outcome {
-  cycle = machine.step() catch fault { return :fault(fault.problem) }
-  :cycle(cycle else panic("the machine halted before the model did"))
-}
-
 fn model_outcome(edit model: Model) -> Outcome {
   :cycle(model.step() catch problem { return :fault(problem) })
+}
+
+// Takes the model through the cycle that the machine has just been through.
+fn follow(machine: Machine, edit model: Model, outcome: Outcome) -> Outcome {
+  expect outcome == model_outcome(edit model)
+  expect machine.report() == model.report() and machine.counter == model.counter
+  expect machine.next_op() == model.next_op()
+  outcome
 }
 
 // Returns what happened in each cycle, once the two have agreed on it.
@@ -21,28 +25,15 @@ fn compare(words: [u32], config: Config, max_cycles: Size) -> List<Outcome> {
 }
 
 fn compare_cycles(edit machine: Machine, edit model: Model, max_cycles: Size) -> List<Outcome> {
-  var unwatched = copy machine, outcomes = List<Outcome>()
-  while outcomes.size < max_cycles and not model.is_halted {
-    outcome = real_outcome(edit machine)
-    expect outcome == model_outcome(edit model)
-    expect machine.report() == model.report() and machine.counter == model.counter
-    expect machine.next_op() == model.next_op()
-    outcomes.push(outcome)
-    if outcome is :fault(_) { break }
+  var outcomes = List<Outcome>()
+  run_both_ways(edit machine, max_cycles, (stepped, cycle) => {
+    outcomes.push(follow(stepped, edit model, :cycle(cycle)))
+  }) catch fault {
+    outcomes.push(follow(machine, edit model, :fault(fault.problem)))
   }
 
   expect machine.memory == model.memory and machine.is_halted == model.is_halted
-
-  // Running the cycles in one call has to leave the machine just as stepping through them did.
-  unwatched.run_for(max_cycles) catch fault { expect outcomes.last() == :fault(fault.problem) }
-  expect unwatched == machine
   outcomes
-}
-
-fn any_shape(edit rng: random.Rng) -> StackShape {
-  registers = [3, 3, 4, 4, 5, 8, 63, 64][rng.below(8)]
-  max_depth = if rng.below(4) == 0 { rng.below(40) } else { 1000 }
-  StackShape { registers, margin: rng.below(registers / 2 + 1), max_depth }
 }
 
 // Random words fault within a few cycles. These first stock both stacks, and keep their literals

@@ -1,22 +1,14 @@
 // Writes to a machine's memory between its cycles.
-import stackcpu { Counts, Machine, Refusal }
-
-fn machine_for(source: Str) -> Machine { Machine(stackcpu.assemble(source, max_words: 100)) }
+import stackcpu { Counts, Refusal }
+import ./rig { Rig, machine_for }
 
 test "a write changes a literal that hasn't been read, but not the word that's running" {
-  var machine = machine_for("5 halt")
-  machine.run_for(1)
-  machine.write(0, 0)
-  machine.write(1, 6)
-  expect machine.memory == [0, 6] and machine.counts == Counts { fetches: 1 }
-
-  if each(true, false) {
-    machine.run_for(100)
-  } else {
-    while machine.step() is not none {}
-  }
-
-  expect machine.is_halted and machine.counts.cycles() == 3 and machine.report().results == [6]
+  var rig = Rig("5 halt")
+  rig.run_to(1)
+  rig.machine.write(0, 0)
+  rig.machine.write(1, 6)
+  expect rig.machine.memory == [0, 6] and rig.machine.counts == Counts { fetches: 1 }
+  rig.expect_halt(3, [6])
 }
 
 test "a write outside memory is refused, and changes nothing" {

@@ -1,57 +1,11 @@
 // Raises lines between cycles. The tests that name a case are the ticket's.
-import stackcpu { Config, Cycle, Fault, LineReport, Machine, Refusal, StackShape, Transfer }
-
-fn figures(taken: Int, missed: Int, is_waiting: Bool, longest_wait: Int) -> LineReport {
-  LineReport { taken, missed, is_waiting, longest_wait }
-}
-
-fn machine_for(source: Str, handlers: [Str], return_stack: StackShape = StackShape {}) -> Machine {
-  assembly = stackcpu.assemble_with_labels(source, max_words: 100)
-  config = Config {
-    return_stack,
-    handlers: handlers.map(name => assembly.labels[name]),
-    mask_address: assembly.labels.get("mask"),
-  }
-
-  Machine(assembly.words, config)
-}
-
-// Runs the same cycles on two machines, one at a time and at full speed, and keeps them in step.
-type Rig { machine: Machine, trace: List<Cycle> = [] }
-
-fn Rig.run_to(edit self, cycles: Size) {
-  var unwatched = copy @machine
-  unwatched.run_for(cycles - @trace.size)
-  while @trace.size < cycles and @machine.step() is some(cycle) { @trace.push(cycle) }
-  expect unwatched == @machine and @machine.counts.cycles() == @trace.size
-}
-
-fn Rig.raise_at(edit self, cycles: Size, line: Int) {
-  @run_to(cycles)
-  @machine.raise(line)
-}
-
-fn Rig.expect_halt(edit self, cycles: Int, results: [u32], lines: [LineReport]) {
-  @run_to(1000)
-  report = @machine.report()
-  expect @machine.is_halted and @trace.size == cycles
-  expect report.results == results and report.lines == lines
-}
-
-// Returns each interrupt that ran, as its cycle counting from 1, and its line.
-fn Rig.interrupts(self) -> List<(Int, Int)> {
-  var found = List<(Int, Int)>()
-  for i, cycle in @trace {
-    if cycle is :ran(:interrupt(line), _) { found.push((i + 1, line)) }
-  }
-
-  found
-}
+import stackcpu { Config, Fault, Machine, Refusal, StackShape }
+import ./rig { Rig, figures, machine_for, no_background, return_spill }
 
 const sum_with_tick = "1 2 fetch add halt tick: 9 drop exit"
 
 test "case 1: an interrupt takes the place of a fetch" {
-  var rig = Rig { machine: machine_for(sum_with_tick, ["tick"]) }
+  var rig = Rig(sum_with_tick, ["tick"])
   rig.raise_at(2, 0)
   rig.run_to(3)
   expect rig.machine.next_op() == :interrupt(0)
@@ -67,7 +21,7 @@ test "case 1: an interrupt takes the place of a fetch" {
 }
 
 test "case 1: a request that comes after the last fetch just waits" {
-  var rig = Rig { machine: machine_for(sum_with_tick, ["tick"]) }
+  var rig = Rig(sum_with_tick, ["tick"])
   rig.raise_at(4, 0)
   rig.expect_halt(6, [3], [figures(0, 0, true, 2)])
   expect rig.machine.next_op() is none
@@ -76,7 +30,7 @@ test "case 1: a request that comes after the last fetch just waits" {
 const fast_and_slow = "nop fetch halt fast: 10 exit slow: 20 fetch 21 exit"
 
 test "case 2: a more urgent line interrupts a handler" {
-  var rig = Rig { machine: machine_for(fast_and_slow, ["fast", "slow"]) }
+  var rig = Rig(fast_and_slow, ["fast", "slow"])
   rig.raise_at(1, 1)
   rig.raise_at(4, 0)
   rig.expect_halt(14, [20, 10, 21], [figures(1, 0, false, 1), figures(1, 0, false, 1)])
@@ -84,7 +38,7 @@ test "case 2: a more urgent line interrupts a handler" {
 }
 
 test "case 2: a less urgent line waits for the exit" {
-  var rig = Rig { machine: machine_for(fast_and_slow, ["fast", "slow"]) }
+  var rig = Rig(fast_and_slow, ["fast", "slow"])
   rig.raise_at(1, 1)
   rig.raise_at(1, 0)
   rig.expect_halt(14, [10, 20, 21], [figures(1, 0, false, 1), figures(1, 0, false, 5)])
@@ -93,7 +47,7 @@ test "case 2: a less urgent line waits for the exit" {
 
 test "case 3: a request waits until its line is enabled" {
   source = "nop fetch 1 literal mask store fetch halt tick: 7 exit mask: .word 0"
-  var rig = Rig { machine: machine_for(source, ["tick"]) }
+  var rig = Rig(source, ["tick"])
   rig.raise_at(0, 0)
   rig.raise_at(3, 0)
   rig.expect_halt(12, [7], [figures(1, 1, false, 6)])
@@ -102,28 +56,23 @@ test "case 3: a request waits until its line is enabled" {
 }
 
 test "case 4: a subroutine's exit doesn't end the handler" {
-  var rig = Rig {
-    machine: machine_for("nop fetch halt tick: call sub 2 exit sub: 1 exit", ["tick"]),
-  }
-
+  var rig = Rig("nop fetch halt tick: call sub 2 exit sub: 1 exit", ["tick"])
   rig.raise_at(1, 0)
   rig.raise_at(3, 0)
   rig.expect_halt(22, [1, 2, 1, 2], [figures(2, 0, false, 8)])
   expect rig.interrupts() == [(3, 0), (12, 0)]
 }
 
-const return_spill = Transfer { stack: :return_stack, move: :spill }
-
 // Line 0 has been raised at 7, with three entries on the return stack.
 fn three_deep(return_stack: StackShape) -> Rig {
   source = "1 to_return 2 to_return 3 to_return halt tick: exit"
-  var rig = Rig { machine: machine_for(source, ["tick"], return_stack) }
+  var rig = Rig(source, ["tick"], Config { return_stack })
   rig.raise_at(7, 0)
   rig
 }
 
 test "case 5: an interrupt stalls for a spill" {
-  var rig = three_deep(StackShape { registers: 3, margin: 0 })
+  var rig = three_deep(no_background)
   rig.expect_halt(13, [], [figures(1, 0, false, 1)])
   expect rig.trace[7..9] == [:stalled(:interrupt(0), return_spill), :ran(:interrupt(0), none)]
   expect rig.machine.counts.stalls == 1
@@ -148,7 +97,8 @@ test "case 5: an interrupt that overflows is a fault, and its request is still w
 }
 
 test "an interrupt that faults before any fetch doesn't say that a word was fetched" {
-  var machine = machine_for(fast_and_slow, ["fast", "slow"], StackShape { max_depth: 1 })
+  config = Config { return_stack: StackShape { max_depth: 1 } }
+  var machine = machine_for(fast_and_slow, ["fast", "slow"], config)
   machine.raise(1)
   expect machine.step() == :ran(:interrupt(1), none)
   machine.raise(0)
@@ -160,8 +110,7 @@ test "an interrupt that faults before any fetch doesn't say that a word was fetc
 
 test "a stall decides nothing, so a more urgent request or a new mask can overtake it" {
   source = "1 to_return 2 to_return 3 to_return halt fast: exit slow: exit mask: .word 3"
-  tight = StackShape { registers: 3, margin: 0 }
-  var rig = Rig { machine: machine_for(source, ["fast", "slow"], tight) }
+  var rig = Rig(source, ["fast", "slow"], Config { return_stack: no_background })
   rig.raise_at(7, 1)
   rig.run_to(8)
   expect rig.trace[7] == :stalled(:interrupt(1), return_spill)
@@ -175,7 +124,7 @@ test "a stall decides nothing, so a more urgent request or a new mask can overta
 
 test "one exit ends every handler that it leaves the return stack shallow enough for" {
   source = "nop fetch halt fast: from_return drop exit slow: 20 exit"
-  var rig = Rig { machine: machine_for(source, ["fast", "slow"]) }
+  var rig = Rig(source, ["fast", "slow"])
   rig.raise_at(2, 1)
   rig.raise_at(3, 0)
   rig.raise_at(4, 1)
@@ -185,7 +134,7 @@ test "one exit ends every handler that it leaves the return stack shallow enough
 
 test "a handler that drops its return address and jumps away hasn't ended" {
   source = "nop fetch back: halt tick: from_return drop jump back"
-  var rig = Rig { machine: machine_for(source, ["tick"]) }
+  var rig = Rig(source, ["tick"])
   rig.raise_at(1, 0)
   rig.raise_at(3, 0)
   rig.expect_halt(9, [], [figures(1, 0, true, 6)])
@@ -200,7 +149,7 @@ test "a handler whose return address is off R isn't ended by a more urgent one's
     saved: .word 0
     """
 
-  var rig = Rig { machine: machine_for(source, ["tick", "slow"]) }
+  var rig = Rig(source, ["tick", "slow"])
   rig.raise_at(2, 1)
   rig.raise_at(8, 0)
   rig.raise_at(8, 1)
@@ -217,7 +166,7 @@ test "a handler whose return address is off R isn't ended by its subroutine's ex
     saved:  .word 0
     """
 
-  var rig = Rig { machine: machine_for(source, ["tick"]) }
+  var rig = Rig(source, ["tick"])
   rig.raise_at(2, 0)
   rig.raise_at(3, 0)
   rig.expect_halt(32, [7], [figures(2, 0, false, 12)])
@@ -232,7 +181,7 @@ test "a handler can be owed two exits at once" {
     inner: exit
     """
 
-  var rig = Rig { machine: machine_for(source, ["tick"]) }
+  var rig = Rig(source, ["tick"])
   rig.raise_at(1, 0)
   rig.raise_at(3, 0)
   rig.expect_halt(40, [2, 2], [figures(2, 0, false, 17)])
@@ -247,7 +196,7 @@ test "a handler that returns to another task ends there" {
     other:  .word second
     """
 
-  var rig = Rig { machine: machine_for(source, ["tick"]) }
+  var rig = Rig(source, ["tick"])
   rig.raise_at(2, 0)
   rig.raise_at(3, 0)
   rig.run_to(12)
@@ -259,7 +208,7 @@ test "a handler that returns to another task ends there" {
 
 // Line 0's handler, `tick`, has been raised at 1, and again at 3, just after its interrupt.
 fn raised_twice(source: Str) -> Rig {
-  var rig = Rig { machine: machine_for(source, ["tick"]) }
+  var rig = Rig(source, ["tick"])
   rig.raise_at(1, 0)
   rig.raise_at(3, 0)
   rig
@@ -309,7 +258,7 @@ test "a call that never returns stays owed, if the return address was off R" {
 
 test "one exit can end one handler and pay another" {
   source = "nop fetch halt fast: exit slow: from_return fetch to_return exit"
-  var rig = Rig { machine: machine_for(source, ["fast", "slow"]) }
+  var rig = Rig(source, ["fast", "slow"])
   rig.raise_at(2, 1)
   rig.raise_at(5, 0)
   rig.raise_at(6, 0)
@@ -329,11 +278,8 @@ test "a call or an interrupt that stalls first is still owed just one exit" {
 
   (inner, stalled) = each(("call fast", stackcpu.Operation.opcode(:call)), ("fetch", :interrupt(0)))
 
-  tight = StackShape { registers: 3, margin: 0 }
-  var rig = Rig {
-    machine: machine_for(source.replace("call fast", inner), ["fast", "slow"], tight),
-  }
-
+  config = Config { return_stack: no_background }
+  var rig = Rig(source.replace("call fast", inner), ["fast", "slow"], config)
   rig.raise_at(7, 1)
   rig.raise_at(9, 1)
   rig.run_to(19)
@@ -364,7 +310,7 @@ test "case 7: a controller adds up the bytes that it receives" {
   labels = stackcpu.assemble_with_labels(source, max_words: 100).labels
   expect ["idle", "receive", "port", "sum", "done"].map(name => labels[name]) == [0, 4, 9, 10, 11]
 
-  var rig = Rig { machine: machine_for(source, ["receive"]) }
+  var rig = Rig(source, ["receive"])
   for (cycles, byte) in [(50, u32(3)), (100, 4), (150, 5)] {
     rig.raise_at(cycles, 0)
     rig.machine.write(labels["port"], byte)

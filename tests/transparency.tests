@@ -1,6 +1,7 @@
 // Interrupts generated programs at random moments, with handlers that leave no trace.
 import random
-import stackcpu { Config, Machine, StackShape }
+import stackcpu { Config, Machine }
+import ./rig { any_shape }
 
 // Each piece leaves at least the three entries that the next may need, and the return stack as it
 // was. `@` stands for a name of its own.
@@ -48,11 +49,6 @@ fn any_source(edit rng: random.Rng) -> Text {
   source + "scratch: .word 0 mask: .word -1"
 }
 
-fn any_shape(edit rng: random.Rng) -> StackShape {
-  registers = [3, 3, 4, 8][rng.below(4)]
-  StackShape { registers, margin: rng.below(registers / 2 + 1) }
-}
-
 test "handlers that leave no trace never change the results, or keep a request long" (
   seed: Int,
   repeating: Bool,
@@ -61,8 +57,8 @@ test "handlers that leave no trace never change the results, or keep a request l
   assembly = stackcpu.assemble_with_labels(any_source(edit rng), max_words: 1000)
   mask_address = assembly.labels["mask"]
   config = Config {
-    data_stack: any_shape(edit rng),
-    return_stack: any_shape(edit rng),
+    data_stack: any_shape(edit rng, may_overflow: false),
+    return_stack: any_shape(edit rng, may_overflow: false),
     handlers: List.filled_by(8, line => assembly.labels["line{line}"]),
     mask_address,
     repeating,
@@ -120,8 +116,8 @@ test "a handler runs until its own return, wherever it keeps its return address"
   assembly = stackcpu.assemble_with_labels(source, max_words: 10_000)
   returns = List.filled_by(8, line => assembly.labels["line{line}_return"])
   config = Config {
-    data_stack: any_shape(edit rng),
-    return_stack: any_shape(edit rng),
+    data_stack: any_shape(edit rng, may_overflow: false),
+    return_stack: any_shape(edit rng, may_overflow: false),
     handlers: List.filled_by(8, line => assembly.labels["line{line}"]),
     repeating,
   }
