@@ -136,12 +136,8 @@ test "a mistake is reported with its line and its token" {
     (".zeros 0x8000001\nnop", 2, "nop", :too_large),
   )
 
-  error = assemble(source).size catch error {
-    expect error == AssemblyError { line, token, mistake }
-    return
-  }
-
-  panic("{source} was assembled into {error} words")
+  expect assemble(source) fails AssemblyError(error)
+    and error == AssemblyError { line, token, mistake }
 }
 
 test "a program can have max_words, and never more than addresses can count" {

@@ -1,4 +1,4 @@
-// Repeats one-word loops. The tests that name a case are the ticket's.
+// When a one-word loop repeats, and what that saves.
 import stackcpu { Config, Counts, Fault, Op, StackShape }
 import ./rig { Rig, figures }
 
@@ -22,20 +22,20 @@ fn totals(source: Str, config: Config) -> (List<u32>, Int, Int) {
 
 const count_to_four = "0 3 to_return again: increment count_down again halt"
 
-test "case 1: a one-word loop is fetched once" {
+test "a one-word loop is fetched once" {
   expect totals(count_to_four, on) == ([4], 15, 3)
   expect totals(count_to_four, off) == ([4], 18, 6)
   expect report_of(count_to_four, on).counts == Counts { fetches: 3, operations: 12 }
 }
 
-test "case 1: after the jump, the counter is past the word and slot 0 is next" {
+test "after a jump that repeats, the counter is past the word and slot 0 is next" {
   (config, counter, next) = each((on, 4, Op.increment), (off, 3, Op.fetch))
   var rig = Rig(count_to_four, config: config)
   expect rig.next_cycles(7) == "fetch, literal, literal, to_return, fetch, increment, count_down"
   expect rig.machine.counter == counter and rig.machine.next_op() == :opcode(next)
 }
 
-test "case 2: a literal is read each time round" {
+test "a literal is read each time round" {
   source = "0 2 to_return again: 5 add count_down again halt"
   expect totals(source, on) == ([15], 16, 3) and totals(source, off) == ([15], 18, 5)
 
@@ -46,7 +46,7 @@ test "case 2: a literal is read each time round" {
   expect rig.machine.report().results == [205] and rig.machine.counts.fetches == 3
 }
 
-test "case 3: a loop of two words, and an exit to its own word, are fetched" {
+test "a loop of two words, and an exit to its own word, are fetched" {
   config = each(on, off)
   two_words = "0 2 to_return again: increment fetch increment count_down again halt"
   expect totals(two_words, config) == ([6], 21, 8)
@@ -54,7 +54,7 @@ test "case 3: a loop of two words, and an exit to its own word, are fetched" {
   expect totals(exits, config) == ([], 11, 4)
 }
 
-test "case 4: a jump that repeats leaves the bus to the background hardware" {
+test "a jump that repeats leaves the bus to the background hardware" {
   source = "5 to_return again: copy_return count_down again halt"
   expect totals(source, on) == ([5, 4, 3, 2, 1, 0], 18, 3)
   expect totals(source, off) == ([5, 4, 3, 2, 1, 0], 23, 8)
@@ -69,24 +69,24 @@ test "case 4: a jump that repeats leaves the bus to the background hardware" {
   expect counts.background_transfers == transfers
 }
 
-test "case 5: a word that was stored over is fetched" {
+test "a word that was stored over is fetched" {
   var rig = Rig("again: 0x10000000 literal again store jump again", config: on)
   expect rig.next_cycles(100) == "fetch, literal, literal, store, jump, fetch, halt"
 }
 
-test "case 5: storing the same word back costs no fetch" {
+test "storing the same word back costs no fetch" {
   source = "2 to_return again: literal again load literal again store count_down again halt"
   expect totals(source, on) == ([], 21, 3) and totals(source, off) == ([], 23, 5)
 }
 
-test "case 6: a write over the word is seen by the next jump" {
+test "a write over the word is seen by the next jump" {
   var rig = Rig("spin: jump spin", config: on)
   expect rig.next_cycles(3) == "fetch, jump, jump"
   rig.machine.write(0, halt_word)
   expect rig.next_cycles(100) == "jump, fetch, halt"
 }
 
-test "case 7: a call that repeats overflows after its one fetch" {
+test "a call that repeats overflows after its one fetch" {
   var rig =
     Rig("again: call again", config: Config { ..on, return_stack: StackShape { max_depth: 2 } })
   expected = Fault { problem: :overflow(:return_stack), op: :opcode(:call), address: 0 }
