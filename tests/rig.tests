@@ -50,6 +50,14 @@ pub fn run_both_ways(edit machine: Machine, cycles: Size, watch: fn(Machine, Cyc
   expect unwatched_fault is none and unwatched == machine
 }
 
+// Runs a short program to its halt, and returns its cycles.
+pub fn cycles_of(edit machine: Machine) -> List<Cycle> {
+  var cycles = List<Cycle>()
+  run_both_ways(edit machine, 1000, (_, cycle) => cycles.push(cycle))
+  expect machine.is_halted
+  cycles
+}
+
 // A machine that's always run both ways, and the cycles that it has been through.
 pub data Rig { machine: Machine, trace: List<Cycle> = [] }
 
