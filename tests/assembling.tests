@@ -72,6 +72,10 @@ test "data can be followed by more data, a `literal` or a label, and zeros by a 
   expect assemble(".zeros 2 3") == [0, 0, 1073741824, 3]
 }
 
+test "a bare number is a literal again once an operation has followed the data" {
+  expect assemble(".word 1 nop 2") == [1, 167772160, 2]
+}
+
 test "a jump stays in the last slot only if two bits can reach its label" {
   nops = 0b00001_00001_00001_00001_00001 << 7
   jump = 0b00100
@@ -120,6 +124,15 @@ test "a number has to fit in 32 bits" {
   expect results_of("4294967295 -2147483648 0xAbc -0 halt") == [0xffff_ffff, 0x8000_0000, 0xabc, 0]
   token = each("4294967296", "-2147483649", "0x", "0x0x1", "-", "12a", "99999999999999999999999")
   expect assemble(token) fails AssemblyError { mistake: :bad_number, .. }
+}
+
+test "a label can have an operation's name" { expect assemble("add: jump add") == [536870912] }
+
+test "a hexadecimal number can be negative" { expect assemble("-0x10") == [1073741824, 4294967280] }
+
+test "operations and the x of 0x are only in lower case" {
+  expect assemble("0X10") fails AssemblyError { mistake: :bad_number, .. }
+  expect assemble("DUP") fails AssemblyError { mistake: :unknown_word, .. }
 }
 
 test "a mistake is reported with its line and its token" {

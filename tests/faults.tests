@@ -1,6 +1,7 @@
 // What's a fault, and what its text says.
-import stackcpu { Fault, Machine, Op, Problem }
+import stackcpu { Config, Fault, Machine, Op, Problem, StackShape }
 import ./packing { after, results_of, word }
+import ./rig { Rig, data_spill, no_background }
 
 test "an address outside memory is a fault" {
   expect results_of([]) fails Fault {
@@ -44,6 +45,20 @@ test "a stack that underflows or overflows is a fault" {
     problem: :overflow(:data_stack),
     ..,
   }
+}
+
+test "a stall for the data stack is counted, though the return stack then faults" {
+  var rig = Rig("1 2 3 from_return", config: Config { data_stack: no_background })
+  expect rig.run_to(100) fails Fault { problem: :underflow(:return_stack), .. }
+  expect rig.trace.last() == :stalled(:opcode(:from_return), data_spill)
+  expect rig.machine.counts.cycles() == 5 and rig.machine.counts.stalls == 1
+}
+
+test "if both stacks have a problem, the fault names the data stack, with no stall first" {
+  config = Config { data_stack: StackShape { ..no_background, max_depth: 3 } }
+  var rig = Rig("1 2 3 from_return", config: config)
+  expect rig.run_to(100) fails Fault { problem: :overflow(:data_stack), .. }
+  expect rig.machine.counts.cycles() == 4 and rig.machine.counts.stalls == 0
 }
 
 test "a fault says what went wrong" {

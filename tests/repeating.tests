@@ -168,3 +168,23 @@ test "a handler's loop repeats while it holds a request off" {
   expect rig.next_cycles(9)
     == "fetch, literal, to_return, fetch, count_down, count_down, fetch, exit, interrupt 0"
 }
+
+test "repeating moves the interrupts of a handler that's owed an exit, and saves only fetches" {
+  source = """
+           0 3 to_return
+    again: increment count_down again
+           halt
+    tick:  from_return call sub to_return exit
+    sub:   2 to_return
+    wait:  count_down wait
+           exit
+    """
+
+  (config, first, cycles, fetches) = each((on, 10, 48, 14), (off, 8, 54, 20))
+  var rig = Rig(source, ["tick"], config)
+  rig.raise_at(7, 0)
+  rig.raise_at(11, 0)
+  rig.expect_halt(cycles, [4], [figures(2, 0, false, 14)])
+  expect rig.interrupts() == [(first, 0), (26, 0)]
+  expect rig.machine.counts.fetches == fetches and rig.machine.counts.operations == 34
+}

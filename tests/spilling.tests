@@ -1,7 +1,7 @@
 // When entries are spilled and filled, and when that stalls the program.
 import stackcpu { Config, Counts, Cycle, Machine, StackShape }
 import ./packing { word }
-import ./rig { cycles_of, data_fill, data_spill, machine_for, no_background, return_spill }
+import ./rig { Rig, cycles_of, data_fill, data_spill, machine_for, no_background, return_spill }
 
 const eager = StackShape { registers: 3, margin: 1 }
 
@@ -13,6 +13,16 @@ test "full registers stall a push, and empty ones stall a pop" {
 
   report = machine.report()
   expect report.results == [20] and report.counts.stalls == 2 and report.deepest_data == 4
+}
+
+test "an operation stalls once for each entry that has to be moved" {
+  source = "1 2 3 4 5 6 drop drop drop rotate halt"
+  var rig = Rig(source, config: Config { data_stack: no_background })
+  expect rig.next_cycles(100)
+    == "fetch, literal, literal, literal, stall, literal, stall, literal, stall, literal, "
+      + "fetch, drop, drop, drop, stall, stall, stall, rotate, halt"
+  rig.expect_halt(19, [2, 3, 1])
+  expect rig.machine.counts == Counts { fetches: 2, operations: 11, stalls: 6 }
 }
 
 test "idle cycles spill and fill ahead of need" {

@@ -55,6 +55,25 @@ test "a request waits until its line is enabled" {
   expect rig.machine.memory[7] == 1
 }
 
+// All eight lines have the same handler, and have been raised at 0.
+fn all_raised(mask: u32) -> Rig {
+  var rig = Rig("halt tick: exit mask: .word {mask}", ["tick"; 8])
+  for line in 0..8 { rig.raise_at(0, line) }
+  rig
+}
+
+test "eight requests are taken in order of urgency" {
+  var rig = all_raised(mask: 255)
+  rig.expect_halt(26, [], List.filled_by(8, line => figures(1, 0, false, 3 * line)))
+  expect rig.interrupts() == List.filled_by(8, line => (3 * line + 1, line))
+}
+
+test "the least urgent request is taken if the others are disabled" {
+  var rig = all_raised(mask: 128)
+  rig.expect_halt(5, [], List.filled(7, figures(0, 0, true, 5)) + [figures(1, 0, false, 0)])
+  expect rig.interrupts() == [(1, 7)]
+}
+
 // Line 0 has been raised at 7, with three entries on the return stack.
 fn three_deep(return_stack: StackShape) -> Rig {
   source = "1 to_return 2 to_return 3 to_return halt tick: exit"
@@ -86,6 +105,18 @@ test "an interrupt that overflows is a fault, and its request is still waiting" 
   expect machine.next_op() == :interrupt(0)
   expect "{expected}"
     == "interrupt 0 can't run after word 0 was fetched: the return stack would pass its max_depth"
+}
+
+test "the program goes on if the line of an interrupt that faulted is then disabled" {
+  config = Config { return_stack: StackShape { max_depth: 0 } }
+  var rig = Rig("5 fetch halt tick: exit mask: .word 1", ["tick"], config)
+  rig.raise_at(1, 0)
+  expect rig.run_to(100) fails Fault { problem: :overflow(:return_stack), op: :interrupt(0), .. }
+  expect rig.machine.counts.cycles() == 2
+
+  mask_address = rig.machine.memory.size - 1
+  rig.machine.write(mask_address, 0)
+  rig.expect_halt(4, [5], [figures(0, 0, true, 3)])
 }
 
 test "an interrupt that faults before any fetch doesn't say that a word was fetched" {
