@@ -1,6 +1,6 @@
 // One interrupt line: its handler, the request that's waiting on it, and its figures.
 import ./controller { PlainLine }
-import ./stackcpu { count }
+import ./counting { count }
 
 pub const max_lines = 8
 
