@@ -57,6 +57,14 @@ pub table Op   | kind: Kind | data_in: u8 | data_out: u8 | return_in: u8 = 0 | r
   less         | :plain     | 2           | 1
 }
 
+// This lists the jumps again for speed. Reading `kind` after each cycle made a `run` with repeating
+// on take 8 to 15% more instructions.
+pub inline fn is_jump(op: Op) -> Bool {
+  claim result == (op.kind == :jump)
+
+  op is :jump | :call | :jump_if_zero | :count_down
+}
+
 // How many bits of a word lie below a slot.
 pub fn address_bits(slot: Slot) -> Int { 32 - opcode_bits * (slot + 1) }
 

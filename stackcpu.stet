@@ -212,10 +212,10 @@ pub fn Machine.run_for(edit self, cycles: Size) fails Fault {
 
   proof if start.is_quiet() { controller.stays_quiet(start, cycles) }
 
-  // Each loop is built twice, with `repeating` as 1 and as 0, so that it costs nothing while it's
-  // off.
+  // machine/loops.stet says why there are two loops, and machine/cycle.stet why each is built
+  // twice.
   if @is_quiet() {
-    if @repeating { @run_opcodes<1>(cycles) } else { @run_opcodes<0>(cycles) }
+    if @repeating { @run_quiet<1>(cycles) } else { @run_quiet<0>(cycles) }
   } else {
     if @repeating { @run_with_lines<1>(cycles) } else { @run_with_lines<0>(cycles) }
   }
@@ -338,5 +338,5 @@ pub fn Machine.step(edit self) -> Cycle? fails Fault {
   proof unfold before.as_chip().next_without_repeat()
   proof unfold before.as_chip().cycle()
   if @is_halted { return none }
-  if @repeating { @advance_repeating() } else { @advance(repeating: false) }
+  if @repeating { @step_while_repeating() } else { @step_with_lines<0>() }
 }

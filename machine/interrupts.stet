@@ -51,7 +51,7 @@ fn Machine.interrupt(edit self, line: LineNumber) -> Cycle {
   @note_call(@return_stack.depth)
   @lines[line].begin_handler(@counts.cycles(), @return_stack.depth)
   @return_stack.push(@counter)
-  @finish_word(@lines[line].handler)
+  @end_word(@lines[line].handler)
   count(edit @counts.operations)
   :ran(operation, @use_idle_bus())
 }

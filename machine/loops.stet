@@ -1,7 +1,8 @@
-// The loops behind `run_for`.
+// The two loops behind `run_for`. A machine is quiet while no request is waiting and no handler is
+// running. cycle.stet explains the type argument, `repeating`.
 part of stackcpu
 
-// This is `run_for` at about half the speed, so it hands over once the lines are quiet.
+// This loop looks at the lines in each cycle, and hands over to `run_quiet` as soon as it can.
 fn Machine.run_with_lines<repeating>(edit self, cycles: Size) {
   proved require repeating == Int(@repeating)
   spec start = (old self).as_controller()
@@ -19,7 +20,7 @@ fn Machine.run_with_lines<repeating>(edit self, cycles: Size) {
     invariant start.fault_within(done) is none
 
     proof if start.after(done).cycle() is none { controller.stops_at(start, done, cycles) }
-    match @advance(repeating == 1) {
+    match @step_with_lines<repeating>() {
       :ran(:opcode(:halt), _) => {
         proof controller.stops_at(start, done + 1, cycles)
         break
@@ -28,15 +29,16 @@ fn Machine.run_with_lines<repeating>(edit self, cycles: Size) {
         left = cycles - done - 1
         proof controller.goes_on_from(start, done + 1, left)
         proof controller.stays_quiet(start.after(done + 1), left)
-        return @run_opcodes<repeating>(left)
+        return @run_quiet<repeating>(left)
       }
       else => {}
     }
   }
 }
 
-// This is `run_for` for a quiet machine, which needn't look at its lines.
-fn Machine.run_opcodes<repeating>(edit self, cycles: Size) fails Fault {
+// This is the same loop for a quiet machine, which needn't look at its lines. It's here for speed:
+// with only the other, `run` took 21 to 31% more instructions, even for a design with no lines.
+fn Machine.run_quiet<repeating>(edit self, cycles: Size) fails Fault {
   proved require repeating == Int(@repeating)
   spec start = (old self).as_chip()
 
@@ -53,7 +55,7 @@ fn Machine.run_opcodes<repeating>(edit self, cycles: Size) fails Fault {
     invariant start.fault_within(done) is none
 
     proof if start.after(done).cycle() is none { chip.stops_at(start, done, cycles) }
-    if @advance_quietly(repeating == 1) is :ran(:opcode(:halt), _) {
+    if @step_quiet<repeating>() is :ran(:opcode(:halt), _) {
       proof chip.stops_at(start, done + 1, cycles)
       break
     }

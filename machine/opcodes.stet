@@ -32,18 +32,18 @@ inline fn Machine.execute(edit self, op: Op) {
 
   match op {
     :fetch => return @fetch()
-    :jump => return @finish_jump(true)
-    :jump_if_zero => return @finish_jump(@data_stack.pop() == 0)
+    :jump => return @jump_if(true)
+    :jump_if_zero => return @jump_if(@data_stack.pop() == 0)
     :call => {
       @return_stack.push(@counter)
-      return @finish_jump(true)
+      return @jump_if(true)
     }
     :count_down => {
       left = @return_stack.pop()
       if left > 0 { @return_stack.push(left - 1) }
-      return @finish_jump(left > 0)
+      return @jump_if(left > 0)
     }
-    :exit => return @finish_word(@return_stack.pop())
+    :exit => return @end_word(@return_stack.pop())
     :nop => {}
     :halt => @is_halted = true
     :literal => {
@@ -116,14 +116,15 @@ inline fn Machine.start_word(edit self, word: u32) {
   @queue = @word & ~isa.address_mask(slots_per_word - 1)
 }
 
-// The rest of the word is an address, so it's skipped even if the jump isn't taken.
-inline fn Machine.finish_jump(edit self, is_taken: Bool) {
-  if is_taken { @counter = isa.jump_target(@word, @slot, @counter) }
-  (@slot, @queue) = (slots_per_word, 0)
+// The rest of a jump's word is its address, so it's skipped even if the jump isn't taken.
+inline fn Machine.jump_if(edit self, is_taken: Bool) {
+  @end_word(if is_taken { isa.jump_target(@word, @slot, @counter) } else { none })
 }
 
-inline fn Machine.finish_word(edit self, next_address: u32) {
-  (@counter, @slot, @queue) = (next_address, slots_per_word, 0)
+// Skips the slots that are left. The next fetch is from the destination, if there is one.
+inline fn Machine.end_word(edit self, destination: u32?) {
+  if destination is some(address) { @counter = address }
+  (@slot, @queue) = (slots_per_word, 0)
 }
 
 // Replaces the top two entries with a function of them. Its second argument was on top.
