@@ -167,6 +167,7 @@ pub fn Machine.next_op(self) -> Operation? {
 pub fn Machine.write(edit self, address: Int, value: u32) fails Refusal {
   spec before = old self
 
+  // Rules 6 and 8 in NOTES.md: it changes only its word, and nothing if it's refused.
   claim never panics
   claim succeeds == (0 <= address < before.memory.size)
   claim if fails refusal {
@@ -186,6 +187,7 @@ pub fn Machine.write(edit self, address: Int, value: u32) fails Refusal {
 pub fn Machine.raise(edit self, line: Int) fails Refusal {
   spec before = old self
 
+  // Rule 8 in NOTES.md: it changes only its line, and nothing if it's refused.
   claim never panics except [count, Counts.cycles]
   claim succeeds == before.as_controller().accepts(line)
   claim if fails { identical(self, before) }
@@ -224,114 +226,62 @@ pub fn Machine.run_for(edit self, cycles: Size) fails Fault {
 // Runs one cycle, or returns none if the machine has halted. A fault changes nothing.
 pub fn Machine.step(edit self) -> Cycle? fails Fault {
   spec before = old self
-  spec is_interrupt = before.next_op() is some(:interrupt(_))
-  spec is_repeat = before.as_controller().repeats()
 
-  claim never panics except [count, Counts.cycles]
-  claim if fails or before.is_halted { identical(self, before) }
-  claim if fails { before.has_problem() }
-  claim if succeeds { (result is none) == before.is_halted }
-
-  // `next_op` names what this cycle runs, stalls on or faults on, and nothing if there's no cycle.
-  claim if fails fault { before.next_op() == fault.op }
-  claim if succeeds and result is some(:ran(op, _) | :stalled(op, _)) { before.next_op() == op }
-  claim if succeeds and result is none { before.next_op() is none }
-
-  // An operation does just what it would with no registers, and faults only where it would there.
-  claim if fails fault and not is_interrupt { before.as_program().fault() == fault }
-  claim if succeeds and result is some(:ran(:opcode(_), _)) {
-    not before.as_program().has_stopped()
-      and @as_program()
-        == if is_repeat { before.as_program().repeated() } else { before.as_program().next() }
-  } else if succeeds and result is some(:ran(:interrupt(line), _)) {
-    @as_program() == before.as_program().interrupted(before.lines[line].handler)
-  } else {
-    @as_program() == before.as_program()
-  }
-
-  // It stalls, spills, fills and counts just when the rules for the bus say.
-  claim if not is_interrupt {
-    @as_chip()
-      == if is_repeat { before.as_chip().next() } else { before.as_chip().next_without_repeat() }
-  }
-
-  claim if not is_interrupt and succeeds { result == before.as_chip().cycle() }
-  claim if not is_interrupt { fails == (before.as_chip().fault() is not none) }
-
-  // It takes requests, and ends their handlers, just when the rules for the lines say.
+  // These four say all that a cycle does, by controller.stet, chip.stet and program.stet.
   claim @as_controller() == before.as_controller().next()
   claim if succeeds { result == before.as_controller().cycle() }
   claim if succeeds { before.as_controller().fault() is none }
   claim if fails fault { before.as_controller().fault() == fault }
 
-  // Whatever is spilled or filled, no entry beneath the operation's operands changes.
-  claim @data_stack.agrees_with(
-    before.data_stack,
-    before.data_stack.depth - before.queued_op().data_in,
-  )
-  claim @return_stack.agrees_with(
-    before.return_stack,
-    before.return_stack.depth - before.queued_op().return_in,
-  )
+  // The rest give rules from NOTES.md in their own words, and so they check those three files too.
 
-  // Only a store changes memory, and only at its address.
-  claim if succeeds and result is some(:ran(:opcode(:store), _)) {
-    @memory == before.memory.with_item_at(before.operand(0), before.operand(1))
-  } else {
-    @memory == before.memory
-  }
+  // Rule 7: the next operation is the one that `next_op` named. It's first because the proofs of
+  // the others need it.
+  claim if fails fault { before.next_op() == fault.op }
+  claim if succeeds and result is some(:ran(op, _) | :stalled(op, _)) { before.next_op() == op }
+  claim if succeeds and result is none { before.next_op() is none }
 
-  // The bus carries one word at most, and an operation that needs it shares it with nothing.
+  // Rule 1: spilling changes no result. No entry beneath the operation's operands changes, and a
+  // stall changes nothing that the program can see.
+  claim @keeps_entries_beneath(before.queued_op(), before)
+  claim if succeeds and result is some(:stalled(_, _)) { @looks_like(before) }
+
+  // Rule 2: one word on the bus, and an operation that needs it shares it with nothing.
   claim @entries_moved_since(before) <= 1
   claim if succeeds and result is some(:ran(:opcode(:fetch | :literal | :load | :store), _)) {
     @entries_moved_since(before) == 0
   }
 
-  // It stalls exactly when the registers aren't ready, and each stall brings them one entry closer.
-  claim if succeeds and result is some(cycle) {
-    match cycle {
-      :ran(op, _) => op == before.next_op() and before.transfers_needed() == 0
-      :stalled(op, _) => op == before.next_op()
-        and @looks_like(before)
-        and @transfers_needed() == before.transfers_needed() - 1
-    }
+  // Rule 2: no needless stall, and each one brings the registers an entry closer to being ready.
+  claim if succeeds and result is some(:ran(_, _)) { before.transfers_needed() == 0 }
+  claim if succeeds and result is some(:stalled(_, _)) {
+    @transfers_needed() == before.transfers_needed() - 1
   }
 
-  // A jump gets its address from below the slot that it's in, and its condition from a stack.
+  // Rule 3: a short jump replaces only the address bits that fit in its word.
   claim if succeeds and result is some(:ran(:opcode(op), _)) and op.kind == :jump {
-    is_taken = match op {
-      :jump_if_zero => before.operand(0) == 0
-      :count_down => before.return_stack.entry(before.return_stack.depth - 1) != 0
-      else => true
-    }
-
-    target = isa.jump_target(before.word, before.slot, before.counter)
-    isa.op_at(before.word, before.slot) == op
-      and @counter == if is_taken { target + Int(is_repeat) } else { before.counter }
-      and @slot == (if is_repeat { 0 } else { slots_per_word })
-      and is_repeat
-        == (is_taken
-          and before.repeating
-          and before.word_address == target
-          and before.memory[target] == before.word
-          and before.as_controller().most_urgent_due() is none)
+    isa.op_at(before.word, before.slot) == op and (@counter, @slot) == before.place_after_jump(op)
   }
 
-  // What's reported is what happened.
+  // Rule 4: the figures are exact.
   claim if succeeds and result is some(:ran(_, transfer)) { @has_made(transfer, before) }
   claim if succeeds and result is some(:stalled(_, transfer)) { @has_made(transfer, before) }
-  claim @counts.background_transfers
-    == before.counts.background_transfers
-      + if succeeds and result is some(:ran(_, _)) { @entries_moved_since(before) } else { 0 }
-  claim @counts.fetches
-    == before.counts.fetches + Int(succeeds and result is some(:ran(:opcode(:fetch), _)))
-  claim @counts.operations
-    == before.counts.operations
-      + Int(succeeds and result is some(:ran(op, _)) and op != :opcode(:fetch))
   claim @counts.stalls == before.counts.stalls + Int(succeeds and result is some(:stalled(_, _)))
   claim @counts.cycles() == before.counts.cycles() + Int(succeeds and result is not none)
   claim @data_stack.deepest == max(before.data_stack.deepest, @data_stack.depth)
   claim @return_stack.deepest == max(before.return_stack.deepest, @return_stack.depth)
+
+  // Rule 5: no words can crash it or give a made-up answer.
+  claim never panics except [count, Counts.cycles]
+  claim if fails { before.has_problem() }
+  claim if fails or before.is_halted { identical(self, before) }
+
+  // Rule 6: only a store changes memory, and only at its address.
+  claim if succeeds and result is some(:ran(:opcode(:store), _)) {
+    @memory == before.memory.with_item_at(before.operand(0), before.operand(1))
+  } else {
+    @memory == before.memory
+  }
 
   proof unfold before.as_controller().next()
   proof unfold before.as_chip().next()

@@ -55,6 +55,12 @@ spec fn Machine.looks_like(self, other: Machine) -> Bool {
     and @return_stack.looks_like(other.return_stack)
 }
 
+// Whether each stack still has the entries that were beneath op's operands.
+spec fn Machine.keeps_entries_beneath(self, op: Op, before: Machine) -> Bool {
+  @data_stack.agrees_with(before.data_stack, before.data_stack.depth - op.data_in)
+    and @return_stack.agrees_with(before.return_stack, before.return_stack.depth - op.return_in)
+}
+
 spec fn Machine.entries_moved_since(self, before: Machine) -> Int {
   (@data_stack.in_memory() - before.data_stack.in_memory()).abs()
     + (@return_stack.in_memory() - before.return_stack.in_memory()).abs()
@@ -87,6 +93,26 @@ spec fn Machine.next_demand(self) -> Op {
 
 // The entry of the data stack that has n others above it.
 spec fn Machine.operand(self, n: Int) -> u32 { @data_stack.entry(@data_stack.depth - 1 - n) }
+
+// The counter and the slot after the jump that's about to run. It gets its address from below its
+// slot, and its condition from a stack.
+spec fn Machine.place_after_jump(self, jump: Op) -> (Int, Int) {
+  require @slot < slots_per_word
+
+  is_taken = match jump {
+    :jump_if_zero => @operand(0) == 0
+    :count_down => @return_stack.entry(@return_stack.depth - 1) != 0
+    else => true
+  }
+
+  if not is_taken { return (@counter, slots_per_word) }
+  target = isa.jump_target(@word, @slot, @counter)
+  repeats = @repeating
+    and @word_address == target
+    and @memory.get(target) == @word
+    and @as_controller().most_urgent_due() is none
+  if repeats { (target + 1, 0) } else { (target, slots_per_word) }
+}
 
 // Whether the next operation would take a stack past one of its ends, or reach outside memory.
 spec fn Machine.has_problem(self) -> Bool {
