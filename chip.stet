@@ -208,6 +208,11 @@ pub spec fn Chip.fault_within(self, cycles: Int) -> Fault? {
   if cycles <= 0 { none } else { @after(cycles - 1).fault() }
 }
 
+// How far a program can get in this many cycles. One that repeats does a jump and a fetch at once.
+pub spec fn most_steps(cycles: Int, repeating: Bool) -> Int {
+  if repeating { 2 * cycles } else { cycles }
+}
+
 pub spec fn Chip.is_told_by(self, report: Report) -> Bool {
   report.results == @program.data_stack.entries
     and Tally.of(report.counts) == @tally

@@ -1,31 +1,5 @@
-// Repeating saves fetches, and changes nothing else about a whole run.
-import ./chip { Chip, Tally }
-import ./proved { has_sound_registers, repeat_is_a_fetch, skipped, waits_less }
-import ./stackcpu { Config, run }
-
-pub proof fn repeating_only_saves_fetches(words: List<u32>, max_cycles: Size, config: Config) {
-  spec off = Config { ..config, repeating: false }
-  spec on = Config { ..config, repeating: true }
-
-  require words.size <= u32.max_value()
-
-  claim if run(words, max_cycles, off) returns plain {
-    run(words, max_cycles, on) returns report
-      and report.results == plain.results
-      and report.counts.operations == plain.counts.operations
-      and report.counts.stalls == plain.counts.stalls
-      and report.counts.background_transfers == plain.counts.background_transfers
-      and report.deepest_data == plain.deepest_data
-      and report.deepest_return == plain.deepest_return
-      and report.counts.fetches <= plain.counts.fetches
-  }
-
-  (fetching, repeating) = (Chip.start(words, off), Chip.start(words, on))
-  runs_ahead(repeating, max_cycles)
-  if fetching.after(max_cycles).program.is_halted {
-    chip.stops_at(fetching, max_cycles, max_cycles + skipped(repeating, max_cycles))
-  }
-}
+// The proof of the rule in rules/repeating_only_saves_fetches.stet.
+part of repeating_only_saves_fetches
 
 // The same chip with repeating off, and so with more fetches behind it.
 spec fn with_fetches(chip: Chip, more: Int) -> Chip {
@@ -34,6 +8,19 @@ spec fn with_fetches(chip: Chip, more: Int) -> Chip {
     repeating: false,
     tally: Tally { ..chip.tally, fetches: chip.tally.fetches + more },
   }
+}
+
+proof fn halts_alike(fetching: Chip, repeating: Chip, cycles: Int) {
+  spec saved = skipped(repeating, cycles)
+
+  require fetching == with_fetches(repeating, 0), has_sound_registers(repeating), cycles >= 0
+
+  claim if fetching.after(cycles).program.is_halted {
+    fetching.after(cycles) == with_fetches(repeating.after(cycles), saved)
+  }
+
+  runs_ahead(repeating, cycles)
+  if fetching.after(cycles).program.is_halted { chip.stops_at(fetching, cycles, cycles + saved) }
 }
 
 // A chip is ahead of one that doesn't repeat by just the fetches that it has skipped.

@@ -1,24 +1,21 @@
-// A handler runs until its own return, wherever it keeps its return address.
+// The first half of rule 11 in NOTES.md: a handler runs until its own return, wherever it keeps its
+// return address.
 //
 // This matches each `exit` with the call that it returns from, and doesn't use controller.stet's
 // rule for ending a handler. Event `begin` is the handler's interrupt.
-import ./controller { Controller }
-import ./proved_interrupts { History }
-import ./stackcpu { Cycle, LineNumber }
+
+part working/handler_runs_until_its_return
+
+import ../controller { Controller }
+import ../stackcpu { Cycle, LineNumber }
+import ./history { History }
 
 pub proof fn runs_until_its_own_return(history: History, line: LineNumber, begin: Int, n: Int) {
   spec base = depth(history.at(begin))
 
   require 0 <= begin < n <= history.events.size
   require cycle_of(history, begin) is some(:ran(:interrupt(taken), _)) and taken == line
-
-  // Each `exit` since then has returned from a call or an interrupt, or has left the return stack
-  // deeper than the handler found it, as a far jump does while the return address is there.
-  require every i in begin + 1..n {
-    if exit_depth(history, i) is some(left) {
-      unreturned(history, begin, i).has(left) or left > base
-    }
-  }
+  require every i in begin + 1..n { is_allowed_inside(history, begin, i) }
 
   // Then the handler hasn't ended, so neither its own line nor a less urgent one can interrupt it.
   claim is_running(history.at(n), line)
@@ -31,6 +28,13 @@ pub proof fn runs_until_its_own_return(history: History, line: LineNumber, begin
 
   is_owed_its_calls(history, line, begin, n)
   if n < history.events.size { event_keeps_count(history, line, n) }
+}
+
+// If event i runs an `exit`, that has to return from a call or an interrupt, or leave the return
+// stack deeper than the handler's base, as a far jump does while the return address is there.
+spec fn is_allowed_inside(history: History, begin: Int, i: Int) -> Bool {
+  left = exit_depth(history, i) else return true
+  unreturned(history, begin, i).has(left) or left > depth(history.at(begin))
 }
 
 // After n events, this has the depth of the return stack that each call or interrupt since `begin`
@@ -65,50 +69,4 @@ spec fn depth(controller: Controller) -> Int { controller.chip.program.return_st
 
 spec fn is_running(controller: Controller, line: Int) -> Bool {
   controller.lines.get(line)?.depth_before is not none
-}
-
-// The rest of this file is the proof.
-
-proof fn is_owed_its_calls(history: History, line: LineNumber, begin: Int, n: Int) {
-  spec base = depth(history.at(begin))
-  spec lines = history.at(n).lines
-
-  require 0 <= begin < n <= history.events.size
-  require cycle_of(history, begin) is some(:ran(:interrupt(taken), _)) and taken == line
-  require every i in begin + 1..n {
-    if exit_depth(history, i) is some(left) {
-      unreturned(history, begin, i).has(left) or left > base
-    }
-  }
-
-  claim line < lines.size and lines[line].depth_before == base
-  claim lines[line].exits_owed == unreturned(history, begin, n).count(found => found <= base)
-
-  if n == begin + 1 {
-    unfold history.at(begin).next()
-  } else {
-    is_owed_its_calls(history, line, begin, n - 1)
-    event_keeps_count(history, line, n - 1)
-  }
-}
-
-proof fn event_keeps_count(history: History, line: LineNumber, i: Int) {
-  spec before = history.at(i)
-  spec after = history.at(i + 1)
-
-  require 0 <= i < history.events.size, line < before.lines.size, is_running(before, line)
-
-  spec was = before.lines[line]
-  spec expected = match cycle_of(history, i) {
-    some(:ran(:opcode(:call) | :interrupt(_), _)) => was.after_call(depth(before))
-    some(:ran(:opcode(:exit), _)) => was.after_exit(depth(after))
-    else => was
-  }
-
-  claim after.lines.size == before.lines.size
-  claim after.lines[line].depth_before == expected.depth_before
-  claim after.lines[line].exits_owed == expected.exits_owed
-
-  unfold before.next()
-  unfold before.chip.cycle()
 }
