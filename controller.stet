@@ -6,13 +6,15 @@ import ./stackcpu { Config, Cycle, Fault, LineNumber, LineReport, Report }
 
 pub spec data PlainLine {
   handler: u32,
-  raised_at: Int? = none,     // When the request that's waiting was raised, in cycles.
-  depth_before: Int? = none,  // The return stack's depth before the handler that hasn't ended.
-  exits_owed: Int = 0,        // How many exits that handler is owed.
+  raised_at: Int? = none,  // When the request that's waiting was raised, in cycles.
+  base: Int? = none,       // The return stack's depth before the handler that's running began.
+  exits_owed: Int = 0,     // How many exits that handler is owed.
   taken: Int = 0,
   missed: Int = 0,
   longest_wait: Int = 0,  // Of the requests that were taken.
 }
+
+pub spec fn PlainLine.has_running_handler(self) -> Bool { @base is not none }
 
 pub spec fn PlainLine.raised(self, now: Int) -> PlainLine {
   if @raised_at is none {
@@ -31,7 +33,7 @@ pub spec fn PlainLine.begun(self, now: Int, depth: Int) -> PlainLine {
   PlainLine {
     ..self,
     raised_at: none,
-    depth_before: depth,
+    base: depth,
     exits_owed: 0,
     taken: @taken + 1,
     longest_wait: @longest_wait_by(now),
@@ -40,16 +42,16 @@ pub spec fn PlainLine.begun(self, now: Int, depth: Int) -> PlainLine {
 
 // The line after a `call` or an interrupt that found the return stack this deep.
 pub spec fn PlainLine.after_call(self, depth: Int) -> PlainLine {
-  base = @depth_before else return self
+  base = @base else return self
   if depth > base { self } else { PlainLine { ..self, exits_owed: @exits_owed + 1 } }
 }
 
 // The line after an `exit` that left the return stack this deep.
 pub spec fn PlainLine.after_exit(self, depth: Int) -> PlainLine {
-  base = @depth_before else return self
+  base = @base else return self
   if depth > base { return self }
   if @exits_owed > 0 { return PlainLine { ..self, exits_owed: @exits_owed - 1 } }
-  PlainLine { ..self, depth_before: none }
+  PlainLine { ..self, base: none }
 }
 
 pub spec fn PlainLine.is_told_by(self, report: LineReport, now: Int) -> Bool {
@@ -96,12 +98,12 @@ pub spec fn Controller.is_enabled(self, line: LineNumber) -> Bool {
   @chip.program.word_at(mask) / (1 << line) % 2 == 1
 }
 
-// Whether a line has a request, is enabled, and is more urgent than each handler that hasn't ended.
+// Whether a line has a request, is enabled, and is more urgent than each running handler.
 pub spec fn Controller.is_due(self, line: Int) -> Bool {
   0 <= line < min(@lines.size, 8)
     and @lines[line].raised_at is not none
     and @is_enabled(u8(line))
-    and every other in 0..@lines.size { @lines[other].depth_before is none or line < other }
+    and every other in 0..@lines.size { not @lines[other].has_running_handler() or line < other }
 }
 
 pub spec fn Controller.most_urgent_due(self) -> LineNumber? {
@@ -187,8 +189,12 @@ pub spec fn Controller.is_told_by(self, report: Report) -> Bool {
     and every i in 0..@lines.size { @lines[i].is_told_by(report.lines[i], @now()) }
 }
 
+pub spec fn Controller.has_running_handler(self) -> Bool {
+  any line in @lines { line.has_running_handler() }
+}
+
 pub spec fn Controller.is_quiet(self) -> Bool {
-  every line in @lines { line.raised_at is none and line.depth_before is none }
+  every line in @lines { line.raised_at is none and not line.has_running_handler() }
 }
 
 // With no request and no handler running, a controller is just its chip.

@@ -22,9 +22,9 @@ pub type Line {
   pub readonly handler: u32,
   raised_at: Time? = none,  // This is none unless a request is waiting.
 
-  // While the handler has begun and not ended, this is its base: the return stack's depth before it
-  // began.
-  depth_before: Size? = none,
+  // A handler is running from its interrupt until it ends. Meanwhile, this is how deep the return
+  // stack was before that interrupt.
+  base: Size? = none,
   exits_owed: Int = 0,  // How many more exits can leave that stack within the base, and not end it.
   taken: Int = 0,
   missed: Int = 0,
@@ -35,7 +35,7 @@ pub fn Line.new(handler: u32) -> Line { Line { handler } }
 
 pub fn Line.is_waiting(self) -> Bool { @raised_at is not none }
 
-pub fn Line.is_being_handled(self) -> Bool { @depth_before is not none }
+pub fn Line.has_running_handler(self) -> Bool { @base is not none }
 
 pub fn Line.raise(edit self, now: Time) {
   if @is_waiting() { count(edit @missed) } else { @raised_at = now }
@@ -45,7 +45,7 @@ pub fn Line.raise(edit self, now: Time) {
 pub fn Line.begin_handler(edit self, now: Time, return_depth: Size) {
   @longest_wait = @longest_wait_by(now)
   @raised_at = none
-  @depth_before = return_depth
+  @base = return_depth
   @exits_owed = 0
   count(edit @taken)
 }
@@ -59,12 +59,12 @@ pub fn Line.note_call(edit self, return_depth: Size) {
 // An `exit` has left the return stack this deep.
 pub fn Line.note_exit(edit self, return_depth: Size) {
   if not @is_within_base(return_depth) { return }
-  if @exits_owed > 0 { @exits_owed -= 1 } else { @depth_before = none }
+  if @exits_owed > 0 { @exits_owed -= 1 } else { @base = none }
 }
 
 // Whether the handler is running, and this is no deeper than its base.
 fn Line.is_within_base(self, return_depth: Size) -> Bool {
-  @depth_before is some(before) and return_depth <= before
+  @base is some(base) and return_depth <= base
 }
 
 pub fn Line.report(self, now: Time) -> LineReport {
@@ -84,7 +84,7 @@ pub spec fn Line.as_plain(self) -> PlainLine {
   PlainLine {
     handler: @handler,
     raised_at: @raised_at,
-    depth_before: @depth_before,
+    base: @base,
     exits_owed: @exits_owed,
     taken: @taken,
     missed: @missed,

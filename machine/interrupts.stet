@@ -5,7 +5,7 @@ part of stackcpu
 fn Machine.is_quiet(self) -> Bool {
   claim result == @as_controller().is_quiet()
 
-  @lines.all(line => not line.is_waiting() and not line.is_being_handled())
+  @lines.all(line => not line.is_waiting() and not line.has_running_handler())
 }
 
 // Returns the line of the most urgent request that's due, if the next cycle would be a fetch.
@@ -16,10 +16,10 @@ inline fn Machine.line_to_take(self) -> LineNumber? {
   if @queued_op() != :fetch { return none }
   for number, line in @lines {
     invariant every earlier in 0..number {
-      not @lines[earlier].is_being_handled() and not @as_controller().is_due(earlier)
+      not @lines[earlier].has_running_handler() and not @as_controller().is_due(earlier)
     }
 
-    if line.is_being_handled() { break }
+    if line.has_running_handler() { break }
     if line.is_waiting() and @is_enabled(u8(number)) { return u8(number) }
   }
 

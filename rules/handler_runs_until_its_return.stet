@@ -18,12 +18,12 @@ pub proof fn runs_until_its_own_return(history: History, line: LineNumber, begin
   require every i in begin + 1..n { is_allowed_inside(history, begin, i) }
 
   // Then the handler hasn't ended, so neither its own line nor a less urgent one can interrupt it.
-  claim is_running(history.at(n), line)
+  claim line < history.at(n).lines.size and history.at(n).lines[line].has_running_handler()
   claim every other in line..8 { not history.at(n).is_due(other) }
 
   // It does end if it now returns, and all that it called has returned.
   claim if exit_depth(history, n) == base and unreturned(history, begin, n).is_empty() {
-    not is_running(history.at(n + 1), line)
+    not history.at(n + 1).lines[line].has_running_handler()
   }
 
   is_owed_its_calls(history, line, begin, n)
@@ -66,7 +66,3 @@ spec fn exit_depth(history: History, i: Int) -> Int? {
 }
 
 spec fn depth(controller: Controller) -> Int { controller.chip.program.return_stack.entries.size }
-
-spec fn is_running(controller: Controller, line: Int) -> Bool {
-  controller.lines.get(line)?.depth_before is not none
-}

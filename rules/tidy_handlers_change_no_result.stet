@@ -26,7 +26,7 @@ pub proof fn tidy_handlers_change_nothing(history: History, scratch: [Int], max_
 
   // The handlers are tidy, and have all returned by the time that the program halts.
   require every i in 0..n { is_tidy(history, i, scratch) }
-  require end.chip.program.is_halted and not is_in_handler(end)
+  require end.chip.program.is_halted and not end.has_running_handler()
 
   // Then it halts when it's run alone too, and with the same results.
   claim alone.after(own_progress(history, n)).is_halted
@@ -49,13 +49,9 @@ spec fn reads(program: Program, scratch: [Int]) -> Bool {
     and scratch.has(Int(address))
 }
 
-spec fn is_in_handler(controller: Controller) -> Bool {
-  any line in controller.lines { line.depth_before is not none }
-}
-
 // After n events, this is the program as the outermost handler that's running found it.
 spec fn as_found(history: History, n: Int) -> Program {
-  if n > 0 and is_in_handler(history.at(n - 1)) { return as_found(history, n - 1) }
+  if n > 0 and history.at(n - 1).has_running_handler() { return as_found(history, n - 1) }
   history.at(n).chip.program
 }
 
@@ -64,7 +60,10 @@ spec fn as_found(history: History, n: Int) -> Program {
 // scratch.
 spec fn is_tidy(history: History, i: Int, scratch: [Int]) -> Bool {
   if history.events.get(i) is some(:write(address, _)) { return scratch.has(address) }
-  if not is_in_handler(history.at(i)) or is_in_handler(history.at(i + 1)) { return true }
+  if not history.at(i).has_running_handler() or history.at(i + 1).has_running_handler() {
+    return true
+  }
+
   has_same_data(history.at(i).chip.program, as_found(history, i), scratch)
 }
 
@@ -91,5 +90,5 @@ spec fn own_steps(controller: Controller) -> Int {
 }
 
 spec fn runs_own_opcode(controller: Controller) -> Bool {
-  not is_in_handler(controller) and controller.cycle() is some(:ran(:opcode(_), _))
+  not controller.has_running_handler() and controller.cycle() is some(:ran(:opcode(_), _))
 }

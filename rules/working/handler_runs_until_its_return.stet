@@ -9,7 +9,7 @@ proof fn is_owed_its_calls(history: History, line: LineNumber, begin: Int, n: In
   require cycle_of(history, begin) is some(:ran(:interrupt(taken), _)) and taken == line
   require every i in begin + 1..n { is_allowed_inside(history, begin, i) }
 
-  claim line < lines.size and lines[line].depth_before == base
+  claim line < lines.size and lines[line].base == base
   claim lines[line].exits_owed == unreturned(history, begin, n).count(found => found <= base)
 
   if n == begin + 1 {
@@ -24,7 +24,9 @@ proof fn event_keeps_count(history: History, line: LineNumber, i: Int) {
   spec before = history.at(i)
   spec after = history.at(i + 1)
 
-  require 0 <= i < history.events.size, line < before.lines.size, is_running(before, line)
+  require 0 <= i < history.events.size,
+    line < before.lines.size,
+    before.lines[line].has_running_handler()
 
   spec was = before.lines[line]
   spec expected = match cycle_of(history, i) {
@@ -34,7 +36,7 @@ proof fn event_keeps_count(history: History, line: LineNumber, i: Int) {
   }
 
   claim after.lines.size == before.lines.size
-  claim after.lines[line].depth_before == expected.depth_before
+  claim after.lines[line].base == expected.base
   claim after.lines[line].exits_owed == expected.exits_owed
 
   unfold before.next()

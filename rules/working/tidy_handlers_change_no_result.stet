@@ -38,7 +38,7 @@ proof fn keeps_pace(history: History, scratch: [Int], n: Int) {
   claim now.chip.repeating == history.config.repeating
   claim own_progress(history, n) <= most_steps(n, history.config.repeating)
   claim has_same_limits(now.chip.program, alone)
-  claim if is_in_handler(now) {
+  claim if now.has_running_handler() {
     was_interrupted_at(as_found(history, n), alone, scratch)
   } else {
     is_like(now.chip.program, alone, scratch)
@@ -50,7 +50,7 @@ proof fn keeps_pace(history: History, scratch: [Int], n: Int) {
     keeps_pace(history, scratch, n - 1)
     keeps_its_design(before)
     match history.events[n - 1] {
-      :step => if is_in_handler(before) {
+      :step => if before.has_running_handler() {
         step_inside(before, as_found(history, n - 1), was_alone, scratch)
       } else {
         unfold start.after(own_progress(history, n)) 2
@@ -69,7 +69,7 @@ proof fn keeps_its_design(controller: Controller) {
 proof fn raise_begins_nothing(controller: Controller, line: Int) {
   spec next = controller.raised(line)
 
-  claim is_in_handler(next) == is_in_handler(controller)
+  claim next.has_running_handler() == controller.has_running_handler()
 }
 
 proof fn step_outside(controller: Controller, alone: Program, scratch: [Int]) {
@@ -82,19 +82,19 @@ proof fn step_outside(controller: Controller, alone: Program, scratch: [Int]) {
     alone
   }
 
-  require not is_in_handler(controller), not reads(alone, scratch)
+  require not controller.has_running_handler(), not reads(alone, scratch)
   require if controller.repeats() { not reads(alone.next(), scratch) }
   require is_like(controller.chip.program, alone, scratch)
 
   claim has_same_limits(next.chip.program, next_alone)
-  claim if is_in_handler(next) {
+  claim if next.has_running_handler() {
     was_interrupted_at(next.chip.program, next_alone, scratch)
   } else {
     is_like(next.chip.program, next_alone, scratch)
   }
 
   unfold controller.next()
-  if controller.cycle() is not some(:ran(:interrupt(_), _)) { prove not is_in_handler(next) }
+  if controller.cycle() is not some(:ran(:interrupt(_), _)) { prove not next.has_running_handler() }
   if runs_own_opcode(controller) { stays_like(controller.chip.program, alone, scratch) }
   if controller.repeats() {
     unfold controller.chip.next()
@@ -107,12 +107,12 @@ proof fn step_inside(controller: Controller, found: Program, alone: Program, scr
   spec program = controller.chip.program
   spec next = controller.next()
 
-  require is_in_handler(controller), has_same_limits(program, alone)
+  require controller.has_running_handler(), has_same_limits(program, alone)
   require was_interrupted_at(found, alone, scratch)
-  require is_in_handler(next) or has_same_data(program, found, scratch)
+  require next.has_running_handler() or has_same_data(program, found, scratch)
 
   claim has_same_limits(next.chip.program, alone)
-  claim is_in_handler(next) or is_like(next.chip.program, alone, scratch)
+  claim next.has_running_handler() or is_like(next.chip.program, alone, scratch)
 
   unfold controller.chip.next()
   unfold controller.chip.next_without_repeat()
