@@ -54,8 +54,11 @@ pub fn Output.label_addresses(self) -> Map<Text, u32> {
   Map.of_pairs(@labels.map((name, label) => (name, u32(@addresses[label]))))
 }
 
-pub fn assemble(source: Str, max_words: u32) -> Output fails AssemblyError {
-  claim if succeeds { result.words.size <= max_words }
+pub fn assemble(source: Str, max_words: Size) -> Output fails AssemblyError {
+  claim if succeeds {
+    result.words.size <= max_words and result.words.size <= u32.max_value()
+  }
+
   claim terminates
 
   tokens = tokens_of(source)
@@ -67,13 +70,16 @@ pub fn assemble(source: Str, max_words: u32) -> Output fails AssemblyError {
   // only if it would reach that far, so no choice ever has to be undone.
   loose = lay_out(items, (_, _, _) => false)
   layout = lay_out(items, (so_far, label, place) => {
-    distance = loose.labels[label] - loose.places[so_far.places.size].counter
+    item_number = so_far.places.size  // Each earlier item has a place, and this jump has none yet.
+    distance = loose.labels[label] - loose.places[item_number].counter
     place.reaches(so_far.labels.get(label) else (place.counter + distance))
   })
 
+  // Whatever the caller allows, every address has to fit in a word.
+  limit = min(max_words, u32.max_value())
   for i, item in items {
     end = layout.places[i].counter + item.statement.extra_words()
-    if end > max_words { fail item.token.error(:too_large) }
+    if end > limit { fail item.token.error(:too_large) }
   }
 
   words = encode(items, layout)

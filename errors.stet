@@ -10,6 +10,7 @@ pub data Fault { problem: Problem, op: Operation, address: u32, has_fetched: Boo
 Fault is Shown {
   fn text(self) -> Text {
     what = match @problem {
+      // Address 0 is only outside a memory that's empty, so no word was ever fetched.
       :bad_address(0) => return "{@op} can't run: memory has no words"
       :bad_address(address) => "address {address} is outside memory"
       :underflow(:data_stack) => "the data stack has too few entries"

@@ -12,6 +12,9 @@ pub const slots_per_word = 6
 
 pub const opcode_bits = 5
 
+// The bits below the last slot. They're never an opcode, but only part of a jump's address.
+pub const spare_bits: u32 = address_mask(slots_per_word - 1)
+
 pub type Slot = Int where 0 <= it < slots_per_word
 
 // What an operation does besides working on the stacks.

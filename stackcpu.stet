@@ -44,7 +44,7 @@ pub fn assemble(source: Str, max_words: Size = system.default_decode_limit) -> L
   claim if succeeds { result.size <= max_words and result.size <= u32.max_value() }
   claim terminates
 
-  assembler.assemble(source, u32(min(max_words, u32.max_value()))).words
+  assembler.assemble(source, max_words).words
 }
 
 // Does what `assemble` does, and also says where each label is.
@@ -56,7 +56,7 @@ pub fn assemble_with_labels(source: Str, max_words: Size = system.default_decode
 
   claim terminates
 
-  output = assembler.assemble(source, u32(min(max_words, u32.max_value())))
+  output = assembler.assemble(source, max_words)
   labels = output.label_addresses()
   Assembly { words: output.words, labels }
 }
@@ -109,7 +109,7 @@ pub type Machine {
 
   // The queue is just the slots that haven't run yet.
   claim 0 <= @slot <= slots_per_word
-  claim @queue == (@word & 0xffff_fffc) <<% (5 * @slot)
+  claim @queue == (@word & ~isa.spare_bits) <<% (isa.opcode_bits * @slot)
 
   // A word came from memory, and the counter is past it for as long as it's running.
   claim if @word_address is some(address) {

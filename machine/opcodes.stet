@@ -113,7 +113,7 @@ inline fn Machine.start_word(edit self, word: u32) {
   @word_address = @counter
   @counter += 1
   @slot = 0
-  @queue = @word & ~isa.address_mask(slots_per_word - 1)
+  @queue = @word & ~isa.spare_bits
 }
 
 // The rest of a jump's word is its address, so it's skipped even if the jump isn't taken.
