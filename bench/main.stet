@@ -1,5 +1,5 @@
-// Times the processor on three kinds of work and with interrupts, and the assembler on a long
-// source.
+// Times the processor on three kinds of work, a step at a time and with interrupts, and the
+// assembler on a long source.
 import stackcpu { Config, Machine, StackShape }
 
 // Arithmetic that stays in the registers.
@@ -33,6 +33,13 @@ fn time_run(name: Str, source: Str, shape: StackShape, repeating: Bool = false) 
   start = Clock.monotonic()
   report = stackcpu.run(words, 1 << 40, config)
   print_rate(name, report, Clock.monotonic() - start)
+}
+
+fn time_steps(name: Str, source: Str, repeating: Bool = false) {
+  var machine = Machine(stackcpu.assemble(source), Config { repeating })
+  start = Clock.monotonic()
+  while machine.step() is not none {}
+  print_rate(name, machine.report(), Clock.monotonic() - start)
 }
 
 // All eight lines are raised after each `gap` cycles. A line that's masked waits throughout.
@@ -78,6 +85,8 @@ fn main() {
   time_run("fibonacci, 3 registers", fibonacci, StackShape { registers: 3, margin: 0 })
   time_run("deep sum", deep_sum, StackShape { max_depth: 1 << 30 })
   time_run("deep sum, repeating", deep_sum, StackShape { max_depth: 1 << 30 }, repeating: true)
+  time_steps("fibonacci, by steps", fibonacci)
+  time_steps("fibonacci, by steps, repeating", fibonacci, repeating: true)
   time_interrupts(100, mask: 0xff)
   time_interrupts(1_000_000, mask: 0xff)
   time_interrupts(1_000_000, mask: 0x7f)
