@@ -1,24 +1,59 @@
 # stackcpu
 
-A cycle-accurate, two-stack processor that packs six five-bit opcodes into each 32-bit word. The tops of its data and return stacks are in a few registers, and background hardware moves older entries to and from memory while the bus is idle. You give it words, and get the results, the stalls and the deepest that each stack went. You can also feed it input, interrupt it, and learn how late it answers.
+This package is for people who design very small controllers, and want to know **how few stack registers a program can run on before it slows down.** It simulates an invented stack processor, cycle by cycle. You give it a program and a design, and it tells you the results, how many cycles they took, and how deep each stack went. You can also feed the program input, interrupt it, and learn how late it answers.
 
-Add it to a program with `stet add PATH/TO/THIS/FOLDER local/stackcpu`.
+The processor packs six five-bit operations into each 32-bit word, and has a data stack and a return stack. Only the top few entries of each are in registers, and the rest are in memory. Moving an entry out to memory is a *spill*, and bringing one back is a *fill*. Background hardware does both while the memory bus is idle. If an operation still finds the registers too full or too empty, it waits a cycle for each entry that has to be moved. Each such cycle is a *stall*, and stalls are the price of having few registers.
+
+## Compare some designs
+Make a Stet program, and add this folder to it:
+
+    stet new sizing tool empty
+    cd sizing
+    stet add PATH/TO/THIS/FOLDER local/stackcpu
+
+Put this in src/main.stet, and run it with `stet run`. It pushes five numbers and adds them up, on three designs.
 
 ```stet
 import local/stackcpu { Config, StackShape }
 
 fn main() {
   words = stackcpu.assemble("1 2 3 4 5 add add add add halt")
-  config = Config { data_stack: StackShape { registers: 4 } }
-  report = stackcpu.run(words, max_cycles: 1000, config: config)
-
-  // [15] in 13 cycles, with 1 stall and a depth of 5
-  Console.print(
-    "{report.results} in {report.counts.cycles()} cycles, "
-      + "with {report.counts.stalls} stall and a depth of {report.deepest_data}"
-  )
+  for (registers, margin) in [(4, 0), (4, 2), (8, 2)] {
+    config = Config { data_stack: StackShape { registers, margin } }
+    report = stackcpu.run(words, max_cycles: 1000, config: config)
+    Console.print(
+      "{registers} registers, margin {margin}: {report.results} in {report.counts.cycles()} "
+        + "cycles, {report.counts.stalls} stalled, {report.deepest_data} deep"
+    )
+  }
 }
 ```
+
+It prints:
+
+    4 registers, margin 0: [15] in 14 cycles, 2 stalled, 5 deep
+    4 registers, margin 2: [15] in 13 cycles, 1 stalled, 5 deep
+    8 registers, margin 2: [15] in 12 cycles, 0 stalled, 5 deep
+
+The *margin* is how many registers the background hardware tries to keep free, and how many it tries to keep filled. A margin of 0 turns it off, so the first design stalls to make room for the fifth number, and stalls again to get the first one back. The second design brings that one back in the background. The third never has to wait. The results are the same on all three.
+
+**A margin can add stalls as well as save them.** The background hardware doesn't look ahead, so it may spill an entry that's about to be needed, or fill a register that's about to be pushed into. With 4 data registers, `7 0 8 0 nop nop store store halt` has no stalls at margin 0. At margin 2 the `nop`s spill two entries, and the second `store` stalls twice to get them back. So try your own programs at each margin, including 0.
+
+For a longer example, demo/main.stet traces the bus through this program, and compares six designs on a recursive one. Run it from this folder with `stet run demo/main.stet`.
+
+## What you can rely on
+The machine is proved to follow plain definitions of the processor, for any program and any design. In particular, these are proved:
+- Registers and margins never change the results of a `run` that halts.
+- The cycles, stalls and depths that you're told are exact.
+- A program that goes wrong gives a fault, and doesn't crash yours.
+- No interrupt request goes uncounted, and one that stays the most urgent one due waits at most 25 more cycles.
+
+It's only tested that those definitions match this page, and that the assembler makes the right words. [What's proved](#whats-proved) gives each rule exactly and says where to find it, and [What's only tested](#whats-only-tested) has the rest.
+
+The remainder of this page is for reference. It covers [the calls](#calls), [designs](#designs), [the processor](#the-processor), [interrupts](#interrupts), [repeating](#repeating) and [assembly](#assembly).
+
+## Calls
+Use `run` for a whole run. Use a `Machine` to trace a program, pause it, write to its memory or interrupt it.
 
 | Call | What it does |
 |-|-|
@@ -34,17 +69,16 @@ fn main() {
 
 `next_op`, `step` and a `Fault` each name an `Operation`, which is `:opcode(op)` or `:interrupt(line)`.
 
-`config` may be left out. It has `handlers` and `mask_address`, which are under Interrupts below, `repeating`, which is under Repeating, and a `StackShape` for `data_stack` and another for `return_stack`:
+The package runs about 270 million cycles a second on a 2 GHz Xeon, and about half that while a request is waiting or a handler is running. To time it on your machine, run `stet build bench/main.stet -o tmp/bench`, and then tmp/bench.
+
+## Designs
+A design is a `Config`, which may be left out. It has `handlers` and `mask_address`, which are under Interrupts below, `repeating`, which is under Repeating, and a `StackShape` for `data_stack` and another for `return_stack`:
 
 | Field | Default | Meaning |
 |-|-|-|
 | `registers` | 8 | How many entries fit on the chip, from 3 to 64. |
 | `margin` | 2 | The background hardware spills when fewer registers than this are free, and fills when fewer are in use. 0 turns it off. It can be at most half of `registers`, so 3 registers need a margin of 0 or 1 to be given. No margin is changed for you, since that would make a comparison of designs unfair. |
 | `max_depth` | 1024 | How many entries the stack may have in all. One more is a fault. |
-
-**A margin can add stalls as well as save them.** The background hardware doesn't look ahead, so it may spill an entry that's about to be needed, or fill a register that's about to be pushed into. With 4 data registers, `7 0 8 0 nop nop store store halt` has no stalls at margin 0. At margin 2 the `nop`s spill two entries, and the second `store` stalls twice to get them back. So try your own programs at each margin, including 0.
-
-demo/main.stet traces the bus through a short program, and compares six designs on a recursive one. bench/main.stet times the package, which runs about 270 million cycles a second on a 2 GHz Xeon, and about half that while a request is waiting or a handler is running. Build either as in `stet build demo/main.stet -o tmp/demo`.
 
 ## The processor
 The words that you provide are all of the program's memory, addressed by word, and it starts at address 0. Spilled entries use the same bus, but have no address that a program can name.
@@ -186,41 +220,43 @@ Tokens are separated by spaces or lines, and `;` starts a comment. A line ends w
 ## What's proved
 The machine is proved to follow three plain definitions, which were written from this page and are never compiled. program.stet has the operations, with no registers. chip.stet adds the bus and repeating, and controller.stet adds the lines. The rules below hold for any words and any design.
 
+Each rule ends with where to find it. A name such as `step` means the claims at the top of that function, which is in stackcpu.stet unless another file is given. Each file in rules/ states a rule about more than one call, and rules/working/ has the proofs. `stet add` copies all of these, and `stet prove deps` proves them again in your project.
+
 **Operations**
-- Each operation does what program.stet says, however many entries are in registers. A stall, a spill or a fill changes nothing that the program can see.
-- Memory changes only by a `store` or a `write`, and only at its address.
-- A conditional jump is taken exactly when its stack says so. A jump that's taken replaces just the bits of the counter that lie below its slot.
-- A jump repeats its word exactly when repeating is on, it's taken to that word's address, memory still holds the word, and no request is due. The counter then steps past the word, and slot 0 is next.
-- An operation faults if it would read or write outside memory, or underflow or overflow a stack, and for no other reason. The fault changes nothing, and names the right problem, operation and last word fetched.
+- Each operation does what program.stet says, however many entries are in registers. A stall, a spill or a fill changes nothing that the program can see. (`step`)
+- Memory changes only by a `store` or a `write`, and only at its address. (`step` and `write`)
+- A conditional jump is taken exactly when its stack says so. A jump that's taken replaces just the bits of the counter that lie below its slot. (`step`, and `jump_target` in isa.stet)
+- A jump repeats its word exactly when repeating is on, it's taken to that word's address, memory still holds the word, and no request is due. The counter then steps past the word, and slot 0 is next. (`step`)
+- An operation faults if it would read or write outside memory, or underflow or overflow a stack, and for no other reason. The fault changes nothing, and names the right problem, operation and last word fetched. (`step`)
 
 **Cycles**
-- A cycle spills or fills at most one entry, and none if it runs a fetch, literal, load or store. Stalls, spills and fills happen exactly when chip.stet says, and `step` reports the one that happened.
-- An operation runs as soon as the registers are ready for it, and stalls for at most three cycles before it runs or faults.
-- A background spill leaves at least `margin` registers in use, and a background fill leaves at least `margin` free.
-- The counts, `cycles()` and the deepest figures are exact.
-- `next_op` names the operation that the next `step` runs, stalls on or faults on. It returns none exactly when the machine has halted.
-- `run_for(n)` leaves the machine as n calls of `step` would, and meets the same fault.
+- A cycle spills or fills at most one entry, and none if it runs a fetch, literal, load or store. Stalls, spills and fills happen exactly when chip.stet says, and `step` reports the one that happened. (`step`)
+- An operation runs as soon as the registers are ready for it, and stalls for at most three cycles before it runs or faults. (`step`, and `transfers_needed` in machine/terms.stet)
+- A background spill leaves at least `margin` registers in use, and a background fill leaves at least `margin` free. (`wanted_move` in stack.stet)
+- The counts, `cycles()` and the deepest figures are exact. (`step` and `report`)
+- `next_op` names the operation that the next `step` runs, stalls on or faults on. It returns none exactly when the machine has halted. (`step` and `next_op`)
+- `run_for(n)` leaves the machine as n calls of `step` would, and meets the same fault. (`run_for`)
 
 **Whole runs**
-- `run` returns the report if the program halts within `max_cycles`, the fault if it meets one by then, and otherwise `OutOfCycles`.
-- Its results or its fault are those of the program with no registers. So if two designs have the same `max_depth`s and both halt, they give the same results and deepest figures.
-- If `run` halts with repeating off, it halts within the same `max_cycles` with it on. It has the same results, operations, stalls, background transfers and deepest figures, and no more fetches.
-- If a program halts after n operations and fetches, a `max_cycles` of 4n is enough.
+- `run` returns the report if the program halts within `max_cycles`, the fault if it meets one by then, and otherwise `OutOfCycles`. (`run`)
+- Its results or its fault are those of the program with no registers. So if two designs have the same `max_depth`s and both halt, they give the same results and deepest figures. (rules/spilling_changes_no_result.stet)
+- If `run` halts with repeating off, it halts within the same `max_cycles` with it on. It has the same results, operations, stalls, background transfers and deepest figures, and no more fetches. (rules/repeating_only_saves_fetches.stet)
+- If a program halts after n operations and fetches, a `max_cycles` of 4n is enough. (rules/stalls_end.stet)
 
 **Writes and interrupts**
-- Requests are taken, handlers end, and each line's figures are counted exactly as controller.stet says.
-- A write or a raise is refused exactly when the table of calls says, and then changes nothing. Otherwise a write changes only its word, and a raise only its line.
-- Each raise that isn't refused is taken once, missed or still waiting.
-- A request that stays the most urgent one due waits at most 25 more cycles. One that's disabled or held off can wait forever.
-- A handler doesn't end before its own return, wherever it keeps its return address, if each earlier `exit` inside it returns from a `call` or an interrupt and leaves R as deep as that found it. An `exit` that leaves R deeper than the base is allowed too. Meanwhile no request on its line or a less urgent one is due.
-- Such a handler does end at an `exit` that leaves R at its base, if all of those calls and interrupts have returned.
-- If your handlers are tidy and the program halts outside them, it has the results that `run` gives, whenever you raised lines.
+- Requests are taken, handlers end, and each line's figures are counted exactly as controller.stet says. (`step` and `report`)
+- A write or a raise is refused exactly when the table of calls says, and then changes nothing. Otherwise a write changes only its word, and a raise only its line. (`write` and `raise`)
+- Each raise that isn't refused is taken once, missed or still waiting. (rules/no_raise_is_lost.stet)
+- A request that stays the most urgent one due waits at most 25 more cycles. One that's disabled or held off can wait forever. (rules/urgent_request_is_answered.stet)
+- A handler doesn't end before its own return, wherever it keeps its return address, if each earlier `exit` inside it returns from a `call` or an interrupt and leaves R as deep as that found it. An `exit` that leaves R deeper than the base is allowed too. Meanwhile no request on its line or a less urgent one is due. (rules/handler_runs_until_its_return.stet)
+- Such a handler does end at an `exit` that leaves R at its base, if all of those calls and interrupts have returned. (the same file)
+- If your handlers are tidy and the program halts outside them, it has the results that `run` gives, whenever you raised lines. (rules/tidy_handlers_change_no_result.stet)
   - A handler is tidy if, on reaching the `exit` that ends it, both stacks are as it found them, and memory differs only in words that the uninterrupted program never fetches or reads. Your own writes have to keep to those words too.
   - That's judged in the interrupted run. It's only tested that handlers which are tidy by themselves stay so when they interrupt each other. For that, none may store where another reads.
 
 **Limits**
-- `step`, `run_for`, `run`, `write` and `raise` don't panic, short of running out of memory or counting to 2^63.
-- `assemble` and `assemble_with_labels` always end, and never return more than `max_words`, or more words than a machine can hold.
+- `step`, `run_for`, `run`, `write` and `raise` don't panic, short of running out of memory or counting to 2^63. (each of those)
+- `assemble` and `assemble_with_labels` always end, and never return more than `max_words`, or more words than a machine can hold. (each of those)
 
 An argument that's out of range does panic: a `StackShape` outside its limits, more than 8 handlers, a memory of 2^32 words or more, or a number of cycles that's negative or over 2^56.
 

@@ -9,9 +9,10 @@ test "the defaults are those in README.md" {
 
 test "README.md's example" {
   words = assemble("1 2 3 4 5 add add add add halt", max_words: 100)
-  report = run(words, 1000, Config { data_stack: StackShape { registers: 4 } })
+  (registers, margin, cycles, stalls) = each((4, 0, 14, 2), (4, 2, 13, 1), (8, 2, 12, 0))
+  report = run(words, 1000, Config { data_stack: StackShape { registers, margin } })
   expect report.results == [15] and report.deepest_data == 5
-  expect report.counts.cycles() == 13 and report.counts.stalls == 1
+  expect report.counts.cycles() == cycles and report.counts.stalls == stalls
 }
 
 test "an operation's text is its name, or names the interrupt's line" {
