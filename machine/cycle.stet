@@ -54,7 +54,6 @@ inline fn Machine.step_quiet<repeating>(edit self) -> Cycle {
   claim if succeeds { before.cycle() == result and @as_chip() == before.next() }
   claim if succeeds { @is_halted == (result is :ran(:opcode(:halt), _)) }
 
-  proof unfold before.next()
   cycle = @dispatch()
   if repeating == 1 and @can_repeat_after(cycle) { @start_word(@word) }
   cycle
